@@ -4,6 +4,10 @@
 
 pub const width = 384
 pub const site_count = width * width
+pub const center = width / 2 * width + width / 2
+
+// The dish's radius, in cell widths.
+pub const radius = 160
 
 pub type Site = Int where 0 <= it < site_count
 
@@ -19,6 +23,11 @@ pub table Side | columns: Int | rows: Int {
 pub fn column_of(site: Site) -> Int { site % width }
 pub fn row_of(site: Site) -> Int { site / width }
 
+pub fn is_inside(site: Site) -> Bool {
+  (across, down) = (column_of(site) - column_of(center), row_of(site) - row_of(center))
+  across * across + across * down + down * down <= radius * radius
+}
+
 pub fn site_at(column: Int, row: Int) -> Site? {
   claim (result is not none) == (0 <= column < width and 0 <= row < width)
   claim if result is some(site) { column_of(site) == column and row_of(site) == row }
@@ -30,6 +39,12 @@ pub fn neighbor(site: Site, side: Side) -> Site? {
   claim if result is some(other) { are_adjacent(site, other) }
 
   site_at(column_of(site) + side.columns, row_of(site) + side.rows)
+}
+
+pub fn neighbors(site: Site) -> List<Site> {
+  claim every other: Site { result.has(other) == are_adjacent(site, other) }
+
+  Side.all.filter_map(side => neighbor(site, side))
 }
 
 // This says what it means to touch without the table of sides, so that it can judge that table.
