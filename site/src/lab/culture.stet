@@ -1,0 +1,57 @@
+// One run of an experiment: a dish, and the luck that drives it.
+import random { Rng }
+import ../rules/agar { Food }
+import ../rules/dish { Dish, Ticket }
+import ../rules/lattice { Side, Site }
+import ../rules/mix { Mix }
+
+pub const ticks_per_hour = 60
+
+// Each site on the frontier gets this many tickets an hour, on average, however long the frontier
+// is. So a colony's speed doesn't depend on what else is growing in the dish.
+const tickets_per_hour = 16
+
+pub type Culture { pub readonly dish: Dish, luck: Rng, unspent: Int = 0 }
+
+pub fn Culture.new(seed: Int) -> Culture { Culture { dish: Dish(), luck: random.new(seed) } }
+
+pub fn Culture.feed(edit self, sites: [Site], amount: Food) {
+  for site in sites { @dish.set_food(site, amount) }
+}
+
+pub fn Culture.set_walls(edit self, sites: [Site], is_wall: Bool) {
+  for site in sites { @dish.set_wall(site, is_wall) }
+}
+
+// Each site gets a founder with the chance `density`, and each founder is drawn from the mix.
+pub fn Culture.inoculate(edit self, sites: [Site], pipette: Mix, density: F64) {
+  if pipette.total() == 0 { return }
+  for site in sites {
+    if not @luck.chance(density) { continue }
+    place = pipette.owner_of(@luck.below(pipette.total())) else panic("every part has an owner")
+    @dish.add_founder(site, pipette.portions[place].strain())
+  }
+}
+
+pub fn Culture.tick(edit self) {
+  @dish.tick()
+  @unspent += @dish.frontier.size * tickets_per_hour
+  for _ in 0..@unspent / ticks_per_hour { @dish.bud(@draw_ticket()) }
+  @unspent %= ticks_per_hour
+}
+
+pub fn Culture.grow_for(edit self, hours: Int) {
+  for _ in 0..hours * ticks_per_hour { @tick() }
+}
+
+// Every site on the frontier, every side and every roll is equally likely. Random numbers are the
+// slow part of growth, so one number gives all three.
+fn Culture.draw_ticket(edit self) -> Ticket {
+  number = @luck.below(@dish.frontier.size * Side.all.size * dish.roll_count)
+  pair = number / dish.roll_count
+  Ticket {
+    site: @dish.frontier.key_at(pair / Side.all.size),
+    side: Side.all[pair % Side.all.size],
+    roll: number % dish.roll_count,
+  }
+}

@@ -1,0 +1,88 @@
+import shading { Vec2, direction, vec2 }
+import ../rules/mix { Portion }
+import ../rules/strain { Dye }
+import ./plane
+
+fn grown(seed: Int, pipette: Mix, hours: Int, food: Food = agar.plain) -> Culture {
+  var culture = Culture(seed)
+  culture.feed(plane.sites_around(Vec2.zero(), F32(10 + hours * 8)), food)
+  culture.inoculate(plane.sites_around(Vec2.zero(), 6), pipette, 1.0)
+  culture.grow_for(hours)
+  culture
+}
+
+fn share_of(culture: Culture, dye: Dye) -> F64 {
+  cells = culture.dish.tree.cells
+  F64(cells.count(cell => cell.strain.dye == dye)) / F64(cells.size)
+}
+
+fn reach(culture: Culture, toward: Vec2) -> F32 {
+  var farthest: F32 = 0
+  for cell in culture.dish.tree.cells {
+    farthest = max(farthest, plane.position(cell.site).dot(toward))
+  }
+
+  farthest
+}
+
+test "the order of the colors changes nothing but the colors" {
+  forward = grown(7, Mix.even(), 5).dish.tree.cells
+  backward = grown(7, Mix { portions: Mix.even().portions.reversed() }, 5).dish.tree.cells
+  expect forward.size > 1000
+  expect forward.map(cell => (cell.site, cell.parent, cell.born, Int(cell.strain.dye)))
+    == backward.map(cell => (cell.site, cell.parent, cell.born, 4 - Int(cell.strain.dye)))
+}
+
+test "equal strains get equal shares over many dishes, though not in each one" {
+  set_time_limit(2m)
+  shares = List.filled_by(100, seed => {
+    culture = grown(seed, Mix.even(), 4)
+    Dye.all.map(dye => share_of(culture, dye))
+  })
+
+  for dye in Dye.all {
+    expect 0.18 < shares.sum(run => run[Int(dye)]) / 100.0 < 0.22
+    expect shares.any(run => run[Int(dye)] > 0.3) and shares.any(run => run[Int(dye)] < 0.1)
+  }
+}
+
+test "a faster strain beats the others, wherever it is in the list" {
+  place = each(0, 2, 4)
+  var pipette = Mix.even()
+  pipette.portions[place].rate = 140
+
+  // Luck still matters in any one dish, so this takes the mean of many.
+  shares = List.filled_by(20, seed => share_of(grown(seed, pipette, 12), Dye.all[place]))
+  expect shares.sum() / 20.0 > 0.5
+}
+
+test "every site, side and roll is drawn as often as any other" {
+  var culture = Culture(1)
+  culture.inoculate([lattice.center], Mix.even(), 1.0)
+  var draws = Map<(Site, Int, Int), Int>()
+  for _ in 0..144_000 {
+    ticket = culture.draw_ticket()
+    draws.get_or_insert((ticket.site, Int(ticket.side), ticket.roll * 4 / dish.roll_count), 0) += 1
+  }
+
+  expect draws.size == 6 * 6 * 4 and draws.all((_, count) => 880 < count < 1120)
+}
+
+test "a colony spreads at the same speed every way" {
+  culture = grown(3, Mix.even(), 20)
+  reaches = List.filled_by(12, k => reach(culture, direction(F32(k) * 0.5236)))
+  mean = reaches.sum() / 12
+  expect reaches.all(distance => (distance / mean - 1).abs() < 0.1)
+}
+
+test "rich food doubles a colony's speed, and without food it can't grow" {
+  on_plain = grown(3, Mix.even(), 12).dish.tree.cells.size
+  on_rich = grown(3, Mix.even(), 6, food: agar.rich).dish.tree.cells.size
+  expect 0.9 < F64(on_rich) / F64(on_plain) < 1.1
+  expect grown(3, Mix.even(), 6, food: 0).dish.tree.cells.all(cell => cell.parent is none)
+}
+
+test "an empty pipette adds no cells" {
+  empty = Mix { portions: [Portion { dye: :coral, parts: 0 }] }
+  expect grown(1, empty, 1).dish.tree.cells.is_empty()
+}

@@ -1,0 +1,38 @@
+// What's in the pipette.
+import ./strain { Dye, Rate, Strain }
+
+pub const most_parts = 20
+pub type Parts = Int where 0 <= it <= most_parts
+
+pub data Portion { key dye: Dye, parts: Parts = most_parts / 2, rate: Rate = 100 }
+pub data Mix { portions: List<Portion> }
+
+pub fn Portion.strain(self) -> Strain { Strain { dye: @dye, rate: @rate } }
+
+pub fn Mix.even() -> Mix { Mix { portions: Dye.all.map(dye => Portion { dye }) } }
+
+pub fn Mix.total(self) -> Int { @portions.sum(portion => portion.parts) }
+
+pub spec fn parts_before(mix: Mix, place: Int) -> Int {
+  mix.portions[..place.clamp(0, mix.portions.size)].sum(portion => portion.parts)
+}
+
+// The place in the list of the portion that owns this number. Each portion owns as many numbers as
+// it has parts, wherever it is in the list.
+pub fn Mix.owner_of(self, number: Size) -> Size? {
+  claim (result is none) == (number >= @total())
+  claim if result is some(place) {
+    place < @portions.size and parts_before(self, place) <= number < parts_before(self, place + 1)
+  }
+
+  var passed = 0
+  for place, portion in @portions {
+    passed += portion.parts
+    if number < passed { return place }
+  }
+
+  none
+}
+
+expect List.filled_by(51, number => Mix.even().owner_of(number)).count(owner => owner == 0) == 10
+expect List.filled_by(51, number => Mix.even().owner_of(number)).count(owner => owner == 4) == 10
