@@ -1,0 +1,50 @@
+// Steps that the page's tests share. Places are given in cell widths from the center of the dish.
+import colors
+import math { tau }
+import test_tabs { BrowserTab, TestColor, css, open_blank_tab, wait }
+import ./rules/strain { Dye }
+
+// Frames are slow to draw in a test, so there are few of them, and they're only drawn by `look`.
+pub fn open_lab(width: Int = 1100, height: Int = 640) -> BrowserTab {
+  tab = open_blank_tab()
+  tab.add_gpu()
+  tab.resize(width, height)
+  tab.set_frame_rate(4)
+  tab.set_gpu_drawing(false)
+  tab.visit("/")
+  tab
+}
+
+pub fn look(tab: BrowserTab) {
+  tab.set_gpu_drawing(true)
+  wait(500ms)
+  tab.set_gpu_drawing(false)
+}
+
+// The canvas shows 346 cell widths along its shorter side.
+pub fn pixel_of(tab: BrowserTab, x: F64, y: F64) -> (F64, F64) {
+  box = tab.bounding_box(css("#dish"))
+  scale = min(box.width, box.height) / 346.0
+  (box.width / 2.0 + x * scale, box.height / 2.0 + y * scale)
+}
+
+pub fn color_at(tab: BrowserTab, x: F64, y: F64) -> TestColor {
+  (across, down) = pixel_of(tab, x, y)
+  tab.color_at(css("#dish"), across, down)
+}
+
+pub fn colors_around(tab: BrowserTab, radius: F64, count: Size = 24) -> List<TestColor> {
+  List.filled_by(count, k => {
+    angle = tau * F64(k) / F64(count)
+    color_at(tab, radius * angle.cos(), radius * angle.sin())
+  })
+}
+
+// The dye that a color looks like, unless it's dark or gray.
+pub fn dye_of(color: TestColor) -> Dye? {
+  (lightness, a, b) = colors.rgb(u8(color.r), u8(color.g), u8(color.b)).to_oklab()
+  if lightness < 0.42 or a.hypot(b) < 0.08 { return none }
+  Dye.all.max_by(dye => (F64(dye.hue).to_radians() - b.atan2(a)).cos())
+}
+
+pub fn is_agar(color: TestColor) -> Bool { color.r < color.b and 28 < color.b < 75 }
