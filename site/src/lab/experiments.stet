@@ -1,0 +1,90 @@
+// The ready-made dishes, each of which shows one idea.
+import math { tau }
+import shading { Vec2, direction, random, sqrt }
+import ../rules/mix { Mix, Portion }
+import ./marks { Mark, Stroke, wall_radius }
+import ./plane
+
+pub table Experiment | title: Str {
+  luck               | "Pure luck"
+  advantage          | "A slight advantage"
+  gates              | "Narrow gates"
+  obstacles          | "Obstacles"
+  feast              | "Rich food"
+  empty              | "Empty dish"
+}
+
+pub fn Experiment.lesson(self) -> Str {
+  match self {
+    :luck => "All five colors grow at the same rate. Luck at the edge still sorts them into wedges, and picks new winners each run."
+    :advantage => "Gold starts rare, but divides 15% faster. If it survives its early luck, it curves outward into flares and bulges ahead."
+    :gates => "Whoever reaches a gate first founds everything behind it. A color can vanish here without being any worse."
+    :obstacles => "Families that run into a pillar end there. Those that graze its sides inherit all the ground behind it."
+    :feast => "Every color grows twice as fast on rich food. These bulges look like an advantage, but they go to whoever was nearest."
+    :empty => "Mix the pipette, dab some yeast, and add walls, gates and food of your own."
+  }
+}
+
+pub fn Experiment.mix(self) -> Mix {
+  if self is not :advantage { return Mix.even() }
+  Mix {
+    portions: [
+      Portion { dye: :coral, parts: 0 },
+      Portion { dye: :gold, parts: 3, rate: 115 },
+      Portion { dye: :mint },
+      Portion { dye: :sky },
+      Portion { dye: :violet },
+    ],
+  }
+}
+
+pub fn Experiment.layout(self, pipette: Mix) -> List<Mark> {
+  poured = Mark.wipe(Stroke.dot(Vec2.zero(), plane.dish_radius + 1))
+  drop = Mark.drop(Stroke.dot(Vec2.zero(), 28), pipette)
+  match self {
+    :luck | :advantage => [poured, drop]
+    :gates =>
+      [poured, drop] + gated_ring(58, gates: 6, turn: 0) + gated_ring(108, gates: 3, turn: tau / 4)
+    :obstacles => [poured, drop] + pillars()
+    :feast => [poured, drop] + spiral_roads()
+    :empty => [poured]
+  }
+}
+
+// A ring of straight walls, with evenly spaced gates. The first gate is at the angle `turn`.
+fn gated_ring(radius: F32, gates: Int = 1, turn: F32 = 0) -> List<Mark> {
+  pieces = 36
+  List.filled_by(pieces, k => {
+    from = direction(turn + (F32(k) - 0.5) * tau / F32(pieces)) * radius
+    to = direction(turn + (F32(k) + 0.5) * tau / F32(pieces)) * radius
+    piece = Stroke { from, to, radius: wall_radius }
+    if k % (pieces / gates) == 0 { Mark.gate(piece) } else { Mark.wall(piece) }
+  })
+}
+
+// They're spread like a sunflower's seeds, so no two touch.
+fn pillars() -> List<Mark> {
+  List.filled_by(22, k => {
+    at = direction(F32(k) * 2.39996) * (27.5 * sqrt(F32(k) + 4))
+    Mark.wall(Stroke.dot(at, 7 + random(k) * 9))
+  })
+}
+
+fn spiral_roads() -> List<Mark> {
+  var roads = List<Mark>()
+  for road in 0..3 {
+    for step in 0..20 {
+      roads.push(:food(Stroke {
+        from: on_spiral(road, step),
+        to: on_spiral(road, step + 1),
+        radius: 8,
+      }))
+    }
+  }
+
+  roads
+}
+
+fn on_spiral(road: Int, step: Int) -> Vec2 {
+  direction(F32(road) * tau / 3 + F32(step) * 0.075) * (42 + F32(step) * 5.3)
+}

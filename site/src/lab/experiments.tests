@@ -1,0 +1,53 @@
+// These check that the experiments show what their lessons say.
+import ../rules/strain { Dye }
+import ./culture { Culture }
+
+fn run(experiment: Experiment, seed: Int, hours: Int) -> Culture {
+  var grown = Culture(seed)
+  for mark in experiment.layout(experiment.mix()) { mark.apply(edit grown) }
+  grown.grow_for(hours)
+  grown
+}
+
+// The cells in a thin ring, this far from the center.
+fn ring_of(grown: Culture, radius: F32) -> List<Size> {
+  plane.sites_around(Vec2.zero(), radius + 1)
+    .filter(site => plane.position(site).length() > radius)
+    .filter_map(site => grown.dish.cell_at(site))
+}
+
+fn leader(grown: Culture, radius: F32) -> Dye? {
+  ring = ring_of(grown, radius)
+  Dye.all.max_by(dye => ring.count(id => grown.dish.tree.cells[id].strain.dye == dye))
+}
+
+fn families(grown: Culture, radius: F32) -> Int {
+  Set.of(ring_of(grown, radius).map(id => grown.dish.tree.line(id).last())).size
+}
+
+test "by luck, every color wins sometimes, and only a few families last" {
+  set_time_limit(3m)
+  var leaders = List<Dye?>()
+  for seed in 0..25 {
+    grown = run(:luck, seed, 35)
+    leaders.push(leader(grown, 100))
+    expect 6 <= families(grown, 100) <= 24
+  }
+
+  expect Dye.all.all(dye => leaders.has(dye))
+}
+
+test "with a slight advantage, rare gold wins most runs" {
+  set_time_limit(3m)
+  leaders = List.filled_by(20, seed => leader(run(:advantage, seed, 60), 158))
+  expect leaders.count(dye => dye == :gold) >= 14
+}
+
+test "three gates let hardly more than three families reach the rim" {
+  expect 1 <= families(run(:gates, each(0..3), 110), 158) <= 4
+}
+
+test "on the rich roads, the colony reaches the rim early" {
+  expect ring_of(run(:feast, 1, 42), 158).size > 0
+  expect ring_of(run(:luck, 1, 42), 158).is_empty()
+}

@@ -1,0 +1,52 @@
+// The things that can be put in a dish. An experiment is a list of them, so it can be run again.
+import shading { Vec2 }
+import ../rules/agar
+import ../rules/lattice { Site }
+import ../rules/mix { Mix }
+import ./culture { Culture }
+import ./plane
+
+pub const wall_radius: F32 = 2.6
+
+// A gate's gap is about three cells wide.
+const gap_radius: F32 = 1.5
+
+// This share of the sites under a drop get a founder.
+const drop_density = 0.5
+
+// What a round brush covers, from one point to another.
+pub data Stroke { from: Vec2, to: Vec2, radius: F32 }
+
+pub fn Stroke.dot(at: Vec2, radius: F32) -> Stroke { Stroke { from: at, to: at, radius } }
+
+fn Stroke.sites(self) -> List<Site> { plane.sites_along(@from, @to, @radius) }
+
+// A gate is a wall with a gap in its middle. A wipe leaves plain agar.
+pub type Mark = drop(Stroke, Mix) | wall(Stroke) | gate(Stroke) | food(Stroke) | wipe(Stroke)
+
+pub fn Mark.apply(self, edit target: Culture) {
+  match self {
+    :drop(stroke, pipette) => target.inoculate(stroke.sites(), pipette, drop_density)
+    :wall(stroke) => target.set_walls(stroke.sites(), true)
+    :gate(stroke) => {
+      // Any wall that's already there would block the gap.
+      target.set_walls(
+        Stroke.dot(stroke.from.mix(stroke.to, 0.5), stroke.radius * 2).sites(),
+        false,
+      )
+      for wing in wings_of(stroke) { target.set_walls(wing.sites(), true) }
+    }
+    :food(stroke) => target.feed(stroke.sites(), agar.rich)
+    :wipe(stroke) => {
+      target.set_walls(stroke.sites(), false)
+      target.feed(stroke.sites(), agar.plain)
+    }
+  }
+}
+
+// The walls on the two sides of a gate's gap.
+pub fn wings_of(gate: Stroke) -> List<Stroke> {
+  middle = gate.from.mix(gate.to, 0.5)
+  to_post = (gate.to - gate.from).normalize_or_zero() * (gap_radius + gate.radius)
+  [Stroke { ..gate, to: middle - to_post }, Stroke { ..gate, from: middle + to_post }]
+}
