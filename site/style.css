@@ -4,7 +4,22 @@
 /* This matches the bench that the GPU draws round the dish. */
 body { margin: 0; background: #0a0e16; }
 
-.lab { display: grid; height: 100dvh; }
+:root { --font-size: 14px; --hairline: #1d2636; }
+
+.lab { display: grid; grid-template-columns: 18.5rem 1fr; height: 100dvh; background: none; }
+
+/* The panels */
+.panel { display: flex; flex-direction: column; gap: 1.25rem; padding: 1.25rem; overflow-y: auto; scrollbar-width: thin; }
+.panel section { display: grid; gap: 0.6rem; }
+.panel p { margin: 0; }
+h1 { margin: 0 0 0.2rem; font: italic 500 1.6rem/1.15 Georgia, "Times New Roman", serif; }
+
+.lessons [role=tablist] { display: grid; grid-template-columns: 1fr 1fr; gap: 0.3rem; padding: 0; border: 0; box-shadow: none; overflow: visible; }
+.lessons [role=tab] { justify-content: center; margin: 0; padding: 0.4rem 0.2rem; border: 1px solid var(--hairline); border-radius: 0.45rem; font-size: 0.8rem; box-shadow: none; }
+.lessons [role=tab][aria-selected=true] { color: #0a0e16; background: #dfe8f5; }
+.lessons [role=tabpanel] { min-height: 6em; margin: 0; padding: 0; color: #c3cddd; }
+
+/* The dish */
 .stage { position: relative; min-width: 0; min-height: 0; }
 #dish { position: absolute; inset: 0; width: 100%; height: 100%; touch-action: none; }
 .no-gpu { position: absolute; inset: 45% 1rem auto; text-align: center; }

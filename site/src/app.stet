@@ -1,6 +1,16 @@
 // Drift at the Frontier: yeast spreads across a dish, by luck and by advantage.
+import ./page/lessons { Lessons }
 import ./page/stage { Stage }
 
 view Page() {
-  <main class="lab dark"><Stage/></main>
+  <main class="lab dark">
+    <div class="panel setup">
+      <hgroup>
+        <h1>"Drift at the Frontier"</h1>
+        <p>"Only cells at the edge can divide."</p>
+      </hgroup>
+      <Lessons/>
+    </div>
+    <Stage/>
+  </main>
 }

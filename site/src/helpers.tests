@@ -48,3 +48,9 @@ pub fn dye_of(color: TestColor) -> Dye? {
 }
 
 pub fn is_agar(color: TestColor) -> Bool { color.r < color.b and 28 < color.b < 75 }
+pub fn is_wall(color: TestColor) -> Bool { color.r > 140 and 0 <= color.b - color.r < 30 }
+
+// A pixel that two colors share can be gray, so this goes by brightness.
+pub fn is_yeast(color: TestColor) -> Bool {
+  max(color.r, max(color.g, color.b)) > 120 and not is_wall(color)
+}

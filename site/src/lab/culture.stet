@@ -11,16 +11,24 @@ pub const ticks_per_hour = 60
 // is. So a colony's speed doesn't depend on what else is growing in the dish.
 const tickets_per_hour = 16
 
-pub type Culture { pub readonly dish: Dish, luck: Rng, unspent: Int = 0 }
+// `terrain_version` goes up when the walls or the food change, other than by being eaten.
+pub type Culture {
+  pub readonly dish: Dish,
+  pub readonly terrain_version: Int = 0,
+  luck: Rng,
+  unspent: Int = 0,
+}
 
 pub fn Culture.new(seed: Int) -> Culture { Culture { dish: Dish(), luck: random.new(seed) } }
 
 pub fn Culture.feed(edit self, sites: [Site], amount: Food) {
   for site in sites { @dish.set_food(site, amount) }
+  @terrain_version += 1
 }
 
 pub fn Culture.set_walls(edit self, sites: [Site], is_wall: Bool) {
   for site in sites { @dish.set_wall(site, is_wall) }
+  @terrain_version += 1
 }
 
 // Each site gets a founder with the chance `density`, and each founder is drawn from the mix.

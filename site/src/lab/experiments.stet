@@ -30,7 +30,7 @@ pub fn Experiment.mix(self) -> Mix {
   Mix {
     portions: [
       Portion { dye: :coral, parts: 0 },
-      Portion { dye: :gold, parts: 3, rate: 115 },
+      Portion { dye: :gold, parts: 4, rate: 115 },
       Portion { dye: :mint },
       Portion { dye: :sky },
       Portion { dye: :violet },

@@ -1,17 +1,24 @@
 // The dish that's on the bench, and the clock that grows it.
-import shading { Vec2 }
 import ../lab/culture { Culture }
-import ../lab/plane
-import ../rules/agar
-import ../rules/mix { Mix }
+import ../lab/experiments { Experiment }
+import ../lab/marks { Mark }
 
-pub var current = first_culture()
+pub var experiment = Experiment.luck
+pub var current = prepare(Experiment.luck.layout(Experiment.luck.mix()))
 
-fn first_culture() -> Culture {
-  var first = Culture(Random.below(1 << 40))
-  first.feed(plane.sites_around(Vec2.zero(), plane.dish_radius + 1), agar.plain)
-  first.inoculate(plane.sites_around(Vec2.zero(), 26), Mix.even(), 0.6)
-  first
+// This goes up whenever a fresh dish replaces the current one.
+pub var dish_number = 1
+
+fn prepare(layout: [Mark]) -> Culture {
+  var fresh = Culture(Random.below(1 << 40))
+  for mark in layout { mark.apply(edit fresh) }
+  fresh
+}
+
+pub fn choose(chosen: Experiment) {
+  @experiment = chosen
+  @current = prepare(chosen.layout(chosen.mix()))
+  @dish_number += 1
 }
 
 // An hour in the dish takes a second.

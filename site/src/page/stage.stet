@@ -25,6 +25,7 @@ task find_gpu {
 
 task paint {
   run while @has_gpu == true and @screen is some(canvas)
+  restart on bench.dish_number
 
   var artist = Painter()
   loop {
@@ -32,7 +33,7 @@ task paint {
     graphics.resize_to_display(canvas)
     pixels = vec2(F32(canvas.width), F32(canvas.height))
     size = pixels * (2 * (plane.dish_radius + 13) / min(pixels.x, pixels.y))
-    artist.catch_up(bench.current.dish)
+    artist.catch_up(bench.current)
     artist.draw(canvas, Camera2d { top_left: size / -2, size })
   }
 }

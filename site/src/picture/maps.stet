@@ -5,12 +5,13 @@ import ../lab/plane
 import ../rules/lattice { width }
 import ./blobs { Blob }
 import ./colony { Colony }
+import ./terrain { Terrain }
 
-// `glow` has the cells' colors, widely blurred. In `relief`, red is the colony's height, and green
-// is how lately it grew.
+// `glow` has the cells' colors, widely blurred. In `relief`, red is the colony's height, green is
+// how lately it grew, blue is 1 on a wall, and alpha is the food.
 pub data Maps { glow: Texture, relief: Texture }
 
-pub fn Maps.draw(edit frame: Frame, cells: Colony, hour: F32) -> Maps {
+pub fn Maps.draw(edit frame: Frame, cells: Colony, ground: Terrain, hour: F32) -> Maps {
   colors = frame.render_to_texture(width, width, transparent, (edit pass) => {
     pass.fill_with_alpha(
       :replace,
@@ -19,13 +20,14 @@ pub fn Maps.draw(edit frame: Frame, cells: Colony, hour: F32) -> Maps {
   })
 
   relief = frame.render_to_texture(width, width, transparent, (edit pass) => {
-    pass.fill_with_alpha(
-      :replace,
-      pixel => relief_of(cells.blob_at(pixel.column(), pixel.row()), hour),
-    )
+    pass.fill_with_alpha(:replace, pixel => {
+      (column, row) = (pixel.column(), pixel.row())
+      relief_of(cells.blob_at(column, row), hour)
+        + rgba(0, 0, ground.wall_at(column, row), ground.food_at(column, row))
+    })
   })
 
-  Maps { glow: blur(edit frame, colors, 7), relief: blur(edit frame, relief, 1.5) }
+  Maps { glow: blur(edit frame, colors, 7), relief: blur(edit frame, relief, 2) }
 }
 
 fn color_of(blob: Blob, hour: F32) -> Rgba {

@@ -3,25 +3,29 @@
 import browser
 import graphics { Frame }
 import shading { Camera2d }
-import ../lab/culture
-import ../rules/dish { Dish }
+import ../lab/culture { Culture }
 import ./colony { Colony }
 import ./maps { Maps }
 import ./scene
+import ./terrain { Terrain }
 
-pub type Painter { cells: Colony, hour: F32 = 0 }
+pub type Painter { cells: Colony, ground: Terrain, terrain_version: Int = 0, hour: F32 = 0 }
 
-pub fn Painter.new() -> Painter { Painter { cells: Colony() } }
+pub fn Painter.new() -> Painter { Painter { cells: Colony(), ground: Terrain() } }
 
-pub fn Painter.catch_up(edit self, plate: Dish) {
-  @hour = F32(plate.clock) / culture.ticks_per_hour
-  @cells.catch_up(plate.tree.cells)
+pub fn Painter.catch_up(edit self, source: Culture) {
+  @hour = F32(source.dish.clock) / culture.ticks_per_hour
+  @cells.catch_up(source.dish.tree.cells)
+  if @terrain_version != source.terrain_version {
+    @ground.copy_from(source.dish)
+    @terrain_version = source.terrain_version
+  }
 }
 
 pub fn Painter.draw(self, canvas: HTMLCanvasElement, camera: Camera2d) {
   var frame = Frame.new(canvas)
   pixel_size = camera.size.y / F32(frame.height)
-  drawn = Maps.draw(edit frame, @cells, @hour)
+  drawn = Maps.draw(edit frame, @cells, @ground, @hour)
   frame.render_to_screen(scene.bench, (edit pass) => {
     pass.camera = camera
     pass.fill(pixel => scene.color_at(@cells, drawn, pixel.position_2d(), pixel_size, @hour))

@@ -1,6 +1,7 @@
 // The color of each point of the dish, from the bench that it stands on up to its rim.
-import shading { Rgb, Vec2, abs, exp, noise, rgb, saturate, smoothstep }
+import shading { Rgb, Rgba, Vec2, abs, black, exp, noise, rgb, saturate, smoothstep }
 import ../lab/plane { dish_radius }
+import ../rules/agar
 import ./blobs { toward_lamp }
 import ./colony { Colony }
 import ./maps { Maps }
@@ -8,6 +9,8 @@ import ./maps { Maps }
 // This is the page's background too, so the canvas has no visible edge.
 pub const bench = rgb(0.0030, 0.0044, 0.0080)
 const bare_agar = rgb(0.007, 0.013, 0.026)
+const rich_agar = rgb(0.115, 0.058, 0.014)
+const porcelain = rgb(0.46, 0.50, 0.57)
 const glass = rgb(0.50, 0.66, 0.85)
 const rim_width: F32 = 5
 
@@ -16,16 +19,23 @@ pub fn color_at(cells: Colony, drawn: Maps, point: Vec2, pixel_size: F32, hour: 
   if beyond > pixel_size { return rim(point, pixel_size) }
 
   yeast = cells.color_at(point, pixel_size, hour)
-  agar(drawn, point)
+  wall = wall_at(drawn, point, pixel_size)
+  agar_at(drawn, point)
     .mix(light_colony(yeast.rgb(), drawn, point), yeast.a)
+    .mix(wall.rgb(), wall.a)
     .mix(rim(point, pixel_size), smoothstep(-pixel_size, pixel_size, beyond))
 }
 
 // The agar catches the colony's glow, and curves up to meet the glass.
-fn agar(drawn: Maps, point: Vec2) -> Rgb {
+fn agar_at(drawn: Maps, point: Vec2) -> Rgb {
   sheen = 1 + point.dot(toward_lamp) / dish_radius * 0.35 + (noise(point * 1.3) - 0.5) * 0.1
   meniscus = exp((point.length() - dish_radius) / 5)
-  bare_agar * (sheen + meniscus) + maps.read(drawn.glow, point).rgb() * 0.22
+  food = maps.read(drawn.relief, point).a
+  jelly = (bare_agar * (0.3 + 0.7 * food / agar.plain)).mix(
+    rich_agar,
+    smoothstep(agar.plain, agar.rich, food),
+  )
+  jelly * (sheen + meniscus) + maps.read(drawn.glow, point).rgb() * 0.22
 }
 
 fn light_colony(color: Rgb, drawn: Maps, point: Vec2) -> Rgb {
@@ -33,8 +43,24 @@ fn light_colony(color: Rgb, drawn: Maps, point: Vec2) -> Rgb {
   far = maps.read(drawn.relief, point - toward_lamp * 0.7)
   facing = (far.r - near.r) / 1.4
   freshness = (near.g + far.g) / 2
+
+  // Cells that were born on rich food are brighter, so it still shows where that was.
+  plumpness = smoothstep(agar.plain, agar.rich - 1, (near.a + far.a) / 2)
   gloss = saturate(facing * 1.3).powi(3) * 0.25
-  color * (0.66 + max(facing, -0.5) * 0.6 + freshness * 0.9) + gloss + freshness.powi(2) * 0.16
+  color * (0.66 + plumpness * 0.4 + max(facing, -0.5) * 0.6 + freshness * 0.9)
+    + gloss
+    + freshness.powi(2) * 0.16
+}
+
+// A wall has a beveled edge that reflects the colony, and casts a shadow away from the lamp.
+fn wall_at(drawn: Maps, point: Vec2, pixel_size: F32) -> Rgba {
+  inside = maps.read(drawn.relief, point).b
+  lampward = maps.read(drawn.relief, point + toward_lamp * 1.2).b
+  cover = smoothstep(-0.3, 0.3, (inside - 0.45) / pixel_size)
+  bevel = smoothstep(1, 0.45, inside)
+  face = porcelain * (1 - bevel * 0.5 + (inside - lampward) * 1.1)
+    + maps.read(drawn.glow, point).rgb() * (bevel * 0.3)
+  (face.max(black) * cover).with_alpha(max(cover, max(inside, lampward) * 0.8))
 }
 
 fn rim(point: Vec2, pixel_size: F32) -> Rgb {
