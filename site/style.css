@@ -13,13 +13,20 @@ body { margin: 0; background: #0a0e16; }
 .panel section { display: grid; gap: 0.6rem; }
 .panel p { margin: 0; }
 h1 { margin: 0 0 0.2rem; font: italic 500 1.6rem/1.15 Georgia, "Times New Roman", serif; }
+h2 { margin: 0; font-size: 0.7rem; font-weight: 600; letter-spacing: 0.09em; text-transform: uppercase; color: #8b99b0; }
 
 .lessons [role=tablist] { display: grid; grid-template-columns: 1fr 1fr; gap: 0.3rem; padding: 0; border: 0; box-shadow: none; overflow: visible; }
 .lessons [role=tab] { justify-content: center; margin: 0; padding: 0.4rem 0.2rem; border: 1px solid var(--hairline); border-radius: 0.45rem; font-size: 0.8rem; box-shadow: none; }
 .lessons [role=tab][aria-selected=true] { color: #0a0e16; background: #dfe8f5; }
 .lessons [role=tabpanel] { min-height: 6em; margin: 0; padding: 0; color: #c3cddd; }
 
+.toolbox [role=group] { display: grid; grid-auto-flow: column; grid-auto-columns: 1fr; gap: 0.2rem; }
+.toolbox button { flex-direction: column; gap: 0.25rem; height: auto; min-width: 0; padding: 0.5rem 0 0.35rem; border: 1px solid var(--hairline); font-size: 0.7rem; background: none; }
+.toolbox svg { width: 1.15rem; height: 1.15rem; }
+.lab button[aria-pressed=true] { color: #0a0e16; background: #dfe8f5; }
+.hint { min-height: 3em; font-size: 0.8rem; }
+
 /* The dish */
 .stage { position: relative; min-width: 0; min-height: 0; }
-#dish { position: absolute; inset: 0; width: 100%; height: 100%; touch-action: none; }
+#dish { position: absolute; inset: 0; width: 100%; height: 100%; touch-action: none; cursor: crosshair; }
 .no-gpu { position: absolute; inset: 45% 1rem auto; text-align: center; }

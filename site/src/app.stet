@@ -1,6 +1,7 @@
 // Drift at the Frontier: yeast spreads across a dish, by luck and by advantage.
 import ./page/lessons { Lessons }
 import ./page/stage { Stage }
+import ./page/toolbox { Toolbox }
 
 view Page() {
   <main class="lab dark">
@@ -10,6 +11,7 @@ view Page() {
         <p>"Only cells at the edge can divide."</p>
       </hgroup>
       <Lessons/>
+      <Toolbox/>
     </div>
     <Stage/>
   </main>

@@ -1,6 +1,9 @@
 // These tests look at the picture that the GPU draws.
-import test_tabs { open_tab, role, wait }
-import ./helpers { color_at, colors_around, dye_of, is_agar, is_wall, is_yeast, look, open_lab }
+import test_tabs { css, open_tab, role, wait }
+import ./helpers {
+  color_at, colors_around, drag, dye_of, is_agar, is_rich_food, is_white, point_at, touch, is_wall,
+  is_yeast, look, open_lab,
+}
 import ./rules/strain { Dye }
 
 with test_tabs
@@ -30,6 +33,56 @@ test "walls are drawn where they stand, and the colony only gets out by the gate
   expect is_wall(color_at(tab, 0, 58)) and is_wall(color_at(tab, 0, -108))
   expect is_agar(color_at(tab, 0, 66)) and not is_wall(color_at(tab, 0, 107.6))
   expect dye_of(color_at(tab, 0, 50)) is not none and dye_of(color_at(tab, 64, 0)) is not none
+}
+
+test "each tool leaves its mark where it's used" {
+  set_time_limit(3m)
+  tab = open_lab()
+  tab.click("Empty dish")
+  tab.click("Yeast")
+  touch(tab, -90, 60)
+  tab.click("Wall")
+  touch(tab, 90, 60)
+  drag(tab, (-100, -50), (100, -50))
+  tab.click("Gate")
+  drag(tab, (-40, 100), (80, 100))
+  tab.click("Food")
+  expect tab.texts(css(".hint")) == ["Paint rich food, on which cells divide twice as often."]
+  drag(tab, (-60, -100), (60, -100))
+  tab.click("Wipe")
+  drag(tab, (30, -120), (30, -30))
+  wait(2s)
+  look(tab)
+  expect is_yeast(color_at(tab, -90, 60)) and is_wall(color_at(tab, 95, 60))
+  expect is_wall(color_at(tab, -30, -50)) and is_agar(color_at(tab, 30, -50))
+  expect is_rich_food(color_at(tab, -30, -100)) and is_agar(color_at(tab, 30, -100))
+  expect is_wall(color_at(tab, 0, 100)) and is_wall(color_at(tab, 70, 100))
+  expect is_agar(color_at(tab, 20.5, 100))
+}
+
+test "a ring shows what the tool will cover" {
+  set_time_limit(3m)
+  tab = open_lab()
+  tab.click("Food")
+  point_at(tab, 100, 0)
+  look(tab)
+  expect [108.5, 109.0, 109.5].any(x => is_white(color_at(tab, x, 0)))
+  expect is_agar(color_at(tab, 100, 0))
+}
+
+test "zooming in enlarges the dish, and a tool still lands under the pointer" {
+  set_time_limit(3m)
+  tab = open_lab()
+  tab.click("Empty dish")
+  tab.click("Wall")
+  tab.click("Zoom in")
+  touch(tab, 120, -80)
+  look(tab)
+  expect is_wall(color_at(tab, 132, -80))
+
+  tab.click("Zoom out")
+  look(tab)
+  expect is_wall(color_at(tab, 60, -40)) and is_agar(color_at(tab, 120, -80))
 }
 
 test "the colony comes back after the GPU is lost" {

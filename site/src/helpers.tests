@@ -28,6 +28,20 @@ pub fn pixel_of(tab: BrowserTab, x: F64, y: F64) -> (F64, F64) {
   (box.width / 2.0 + x * scale, box.height / 2.0 + y * scale)
 }
 
+pub fn point_at(tab: BrowserTab, x: F64, y: F64) {
+  (across, down) = pixel_of(tab, x, y)
+  tab.point_at(css("#dish"), across, down)
+}
+
+pub fn touch(tab: BrowserTab, x: F64, y: F64) { drag(tab, (x, y), (x, y)) }
+
+pub fn drag(tab: BrowserTab, from: (F64, F64), to: (F64, F64)) {
+  point_at(tab, from.0, from.1)
+  tab.pointer_down()
+  point_at(tab, to.0, to.1)
+  tab.pointer_up()
+}
+
 pub fn color_at(tab: BrowserTab, x: F64, y: F64) -> TestColor {
   (across, down) = pixel_of(tab, x, y)
   tab.color_at(css("#dish"), across, down)
@@ -54,3 +68,6 @@ pub fn is_wall(color: TestColor) -> Bool { color.r > 140 and 0 <= color.b - colo
 pub fn is_yeast(color: TestColor) -> Bool {
   max(color.r, max(color.g, color.b)) > 120 and not is_wall(color)
 }
+
+pub fn is_rich_food(color: TestColor) -> Bool { color.r > color.g > color.b and 70 < color.r < 170 }
+pub fn is_white(color: TestColor) -> Bool { min(color.r, min(color.g, color.b)) > 190 }

@@ -4,6 +4,7 @@ import ../lab/experiments { Experiment }
 import ../lab/marks { Mark }
 
 pub var experiment = Experiment.luck
+pub var pipette = Experiment.luck.mix()
 pub var current = prepare(Experiment.luck.layout(Experiment.luck.mix()))
 
 // This goes up whenever a fresh dish replaces the current one.
@@ -17,9 +18,12 @@ fn prepare(layout: [Mark]) -> Culture {
 
 pub fn choose(chosen: Experiment) {
   @experiment = chosen
-  @current = prepare(chosen.layout(chosen.mix()))
+  @pipette = chosen.mix()
+  @current = prepare(chosen.layout(@pipette))
   @dish_number += 1
 }
+
+pub fn add(mark: Mark) { mark.apply(edit @current) }
 
 // An hour in the dish takes a second.
 task grow {

@@ -2,10 +2,14 @@
 import browser
 import gpu
 import graphics
-import shading { Camera2d, vec2 }
-import ../lab/plane
+import shading { white }
+import extra/zoomable/buttons
+import ../lab/marks { Stroke }
+import ../picture/ink { Ink }
 import ../picture/painter { Painter }
 import ./bench
+import ./framing
+import ./hand
 
 var screen: HTMLCanvasElement? = none
 var has_gpu: Bool? = none
@@ -31,11 +35,14 @@ task paint {
   loop {
     _ = await Window.next_frame()
     graphics.resize_to_display(canvas)
-    pixels = vec2(F32(canvas.width), F32(canvas.height))
-    size = pixels * (2 * (plane.dish_radius + 13) / min(pixels.x, pixels.y))
+    hand.resize(F64(canvas.client_width), F64(canvas.client_height))
     artist.catch_up(bench.current)
-    artist.draw(canvas, Camera2d { top_left: size / -2, size })
+    artist.draw(canvas, hand.frame.camera(), hand.preview().map(outline))
   }
+}
+
+fn outline(stroke: Stroke) -> Ink {
+  Ink { from: stroke.from, to: stroke.to, radius: stroke.radius, weight: 0.7, color: white, shadow: 0.5 }
 }
 
 pub view Stage() {
@@ -45,7 +52,19 @@ pub view Stage() {
       role="img"
       aria-label="A dish of colored yeast"
       on.mount={@screen = element}
+      on.pointerdown={hand.press(event)}
+      on.pointermove={hand.move(event)}
+      on.pointerup={hand.lift(event)}
+      on.pointercancel={hand.cancel(event)}
+      on.pointerleave={hand.leave()}
+      on.wheel={hand.turn_wheel(event)}
+      on.contextmenu={event.prevent_default()}
     ></canvas>
+    <buttons.Buttons
+      can_zoom_in={hand.frame.zoom.scale < framing.most_zoom}
+      can_zoom_out={hand.frame.zoom.scale > 1.0}
+      on.zoom={hand.zoom_by(value)}
+    />
     if @has_gpu == false {
       <p class="no-gpu">"This page needs WebGPU to draw the dish."</p>
     }

@@ -5,6 +5,7 @@ import graphics { Frame }
 import shading { Camera2d }
 import ../lab/culture { Culture }
 import ./colony { Colony }
+import ./ink { Ink }
 import ./maps { Maps }
 import ./scene
 import ./terrain { Terrain }
@@ -22,12 +23,14 @@ pub fn Painter.catch_up(edit self, source: Culture) {
   }
 }
 
-pub fn Painter.draw(self, canvas: HTMLCanvasElement, camera: Camera2d) {
+pub fn Painter.draw(self, canvas: HTMLCanvasElement, camera: Camera2d, inks: [Ink]) {
   var frame = Frame.new(canvas)
   pixel_size = camera.size.y / F32(frame.height)
+  unit = camera.size.y / F32(max(canvas.client_height, 1))
   drawn = Maps.draw(edit frame, @cells, @ground, @hour)
   frame.render_to_screen(scene.bench, (edit pass) => {
     pass.camera = camera
     pass.fill(pixel => scene.color_at(@cells, drawn, pixel.position_2d(), pixel_size, @hour))
+    ink.draw(edit pass, inks, unit)
   })
 }

@@ -1,0 +1,42 @@
+// What each tool leaves in the dish.
+import shading { Vec2, vec2 }
+import ../rules/mix { Mix }
+import ./marks { Mark, Stroke, wall_radius }
+
+pub table Tool | label: Str | radius: F32 | hint: Str {
+  yeast | "Yeast" | 8 | "Tap to dab the pipette's mix, or drag to streak it."
+  wall | "Wall" | wall_radius | "Drag to build a wall, or tap for a pillar."
+  gate | "Gate" | wall_radius | "Drag out a wall with a narrow gap, or tap for a short one."
+  food | "Food" | 9 | "Paint rich food, on which cells divide twice as often."
+  wipe | "Wipe" | 8 | "Wipe away walls and rich food."
+}
+
+const pillar_radius: F32 = 9
+const shortest_gate: F32 = 14
+const usual_gate: F32 = 70
+
+// A tap is a stroke that ends where it starts.
+pub fn Tool.stroke(self, from: Vec2, to: Vec2) -> Stroke {
+  match self {
+    :wall if from == to => Stroke.dot(to, pillar_radius)
+    :gate if (to - from).length() < shortest_gate => facing_the_center(to)
+    else => Stroke { from, to, radius: @radius }
+  }
+}
+
+pub fn Tool.mark(self, from: Vec2, to: Vec2, pipette: Mix) -> Mark {
+  stroke = @stroke(from, to)
+  match self {
+    :yeast => :drop(stroke, pipette)
+    :wall => :wall(stroke)
+    :gate => :gate(stroke)
+    :food => :food(stroke)
+    :wipe => :wipe(stroke)
+  }
+}
+
+// Most colonies spread from the center, so a gate that faces it is in their way.
+fn facing_the_center(at: Vec2) -> Stroke {
+  wing = (at.normalize() else vec2(1, 0)).perpendicular() * (usual_gate / 2)
+  Stroke { from: at - wing, to: at + wing, radius: wall_radius }
+}

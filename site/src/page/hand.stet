@@ -1,0 +1,82 @@
+// What the pointer does to the dish. One finger or the main button uses the tool. Two fingers, the
+// other buttons and the wheel move the view.
+import extra/gestures { Motion }
+import shading { Vec2 }
+import ../lab/marks { Stroke }
+import ../lab/tools { Tool }
+import ./bench
+import ./framing { Framing }
+
+pub var tool = Tool.yeast
+pub var frame = Framing {}
+
+// The point of the dish that the pointer is over.
+pub var hover: Vec2? = none
+
+var pointers = gestures.Pointers()
+var is_steering = false
+var gate_start: Vec2? = none
+
+pub fn pick_up(chosen: Tool) {
+  @tool = chosen
+  @gate_start = none
+}
+
+pub fn resize(width: F64, height: F64) {
+  @frame = Framing { ..@frame, width: max(width, 1.0), height: max(height, 1.0) }
+}
+
+pub fn zoom_by(scale: F64) { @frame.zoom_by(scale) }
+
+pub fn press(event: PointerEvent) {
+  @pointers.press(event)
+  @is_steering = event.button != 0 or @pointers.count() > 1
+  @gate_start = none
+  @hover = @frame.point_at(event.x, event.y)
+}
+
+pub fn move(event: PointerEvent) {
+  if @pointers.move(event) is some(motion) {
+    if @is_steering { @frame.follow(motion) } else { drag(motion) }
+  }
+
+  @hover = @frame.point_at(event.x, event.y)
+}
+
+// A gate is straight, so it's only built once both of its ends are known.
+fn drag(motion: Motion) {
+  from = @frame.point_at(motion.x - motion.dx, motion.y - motion.dy)
+  to = @frame.point_at(motion.x, motion.y)
+  if @tool is :gate {
+    @gate_start = @gate_start else from
+  } else if from != to {
+    use_tool(from, to)
+  }
+}
+
+pub fn lift(event: PointerEvent) {
+  at = @frame.point_at(event.x, event.y)
+  if @pointers.lift(event) and not @is_steering { use_tool(at, at) }
+  if @gate_start.take() is some(from) { use_tool(from, at) }
+}
+
+pub fn cancel(event: PointerEvent) {
+  @pointers.cancel(event)
+  @gate_start = none
+}
+
+pub fn leave() { @hover = none }
+
+pub fn turn_wheel(event: PointerEvent) {
+  event.prevent_default()
+  @frame.follow(gestures.wheel(event, always_zooms: true))
+}
+
+fn use_tool(from: Vec2, to: Vec2) { bench.add(@tool.mark(from, to, bench.pipette)) }
+
+// What the tool would cover if it were used now.
+pub fn preview() -> List<Stroke> {
+  at = @hover else return []
+  if @tool is :gate { return marks.wings_of(@tool.stroke(@gate_start else at, at)) }
+  if @pointers.count() > 0 { [Stroke.dot(at, @tool.radius)] } else { [@tool.stroke(at, at)] }
+}
