@@ -6,7 +6,7 @@ body { margin: 0; background: #0a0e16; }
 
 :root { --font-size: 14px; --hairline: #1d2636; }
 
-.lab { display: grid; grid-template-columns: 18.5rem 1fr; height: 100dvh; background: none; }
+.lab { display: grid; grid-template-columns: 18.5rem 1fr 17.5rem; height: 100dvh; background: none; }
 
 /* The panels */
 .panel { display: flex; flex-direction: column; gap: 1.25rem; padding: 1.25rem; overflow-y: auto; scrollbar-width: thin; }
@@ -26,7 +26,16 @@ h2 { margin: 0; font-size: 0.7rem; font-weight: 600; letter-spacing: 0.09em; tex
 .lab button[aria-pressed=true] { color: #0a0e16; background: #dfe8f5; }
 .hint { min-height: 3em; font-size: 0.8rem; }
 
+.touched b { display: inline-block; width: 1.5em; border-radius: 50%; text-align: center; color: #0a0e16; background: white; }
+.story { color: #c3cddd; }
+
 /* The dish */
-.stage { position: relative; min-width: 0; min-height: 0; }
+.stage { position: relative; min-width: 0; min-height: 0; overflow: hidden; }
 #dish { position: absolute; inset: 0; width: 100%; height: 100%; touch-action: none; cursor: crosshair; }
 .no-gpu { position: absolute; inset: 45% 1rem auto; text-align: center; }
+
+/* A tag is a point on its cell, with the words floating beside it. */
+.tag { position: absolute; width: 2px; height: 2px; margin: -1px; pointer-events: none; }
+.tag span { position: absolute; translate: -50% calc(-100% - 8px); padding: 0 0.5em; border-radius: 1em; font-size: 0.75rem; font-weight: 600; white-space: nowrap; color: #0a0e16; background: white; box-shadow: 0 1px 6px #000a; }
+.tag.meeting span { translate: 13px -50%; background: #fff3cb; }
+.tag.founder span { translate: -50% 10px; font-weight: 400; color: white; background: #0a0e16d0; }

@@ -2,6 +2,7 @@
 import ./page/lessons { Lessons }
 import ./page/stage { Stage }
 import ./page/toolbox { Toolbox }
+import ./page/tracer { Kinship }
 
 view Page() {
   <main class="lab dark">
@@ -14,5 +15,8 @@ view Page() {
       <Toolbox/>
     </div>
     <Stage/>
+    <div class="panel results">
+      <Kinship/>
+    </div>
   </main>
 }

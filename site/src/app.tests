@@ -1,8 +1,8 @@
 // These tests look at the picture that the GPU draws.
 import test_tabs { css, open_tab, role, wait }
 import ./helpers {
-  color_at, colors_around, drag, dye_of, is_agar, is_rich_food, is_white, point_at, touch, is_wall,
-  is_yeast, look, open_lab,
+  color_at, colors_around, drag, dye_of, is_agar, is_rich_food, is_white, place_of, point_at, touch,
+  is_wall, is_yeast, look, open_lab,
 }
 import ./rules/strain { Dye }
 
@@ -83,6 +83,51 @@ test "zooming in enlarges the dish, and a tool still lands under the pointer" {
   tab.click("Zoom out")
   look(tab)
   expect is_wall(color_at(tab, 60, -40)) and is_agar(color_at(tab, 120, -80))
+}
+
+test "a touched cell's line is drawn back to a founder in the drop" {
+  set_time_limit(3m)
+  tab = open_lab()
+  wait(25s)
+  touch(tab, 70, 20)
+  wait(2s)
+  look(tab)
+  (a, founder) = (place_of(tab, "A"), place_of(tab, "founder"))
+  expect (a.0 - 70.0).hypot(a.1 - 20.0) < 1.0 and founder.0.hypot(founder.1) < 28.1
+  expect is_white(color_at(tab, a.0, a.1)) and is_white(color_at(tab, founder.0, founder.1))
+  expect List.filled_by(70, k => color_at(tab, 50, F64(k - 20))).any(is_white)
+
+  dye = dye_of(color_at(tab, 75, 21)) else panic("the touch was well inside the colony")
+  expect tab.has_text(css(".touched"), "A {dye.label}, born in hour")
+  expect tab.has_text(css(".story"), "generations to a founder")
+
+  touch(tab, 140, 0)
+  look(tab)
+  expect tab.count(css(".tag")) == 0 and not is_white(color_at(tab, a.0, a.1))
+}
+
+test "two cells of one wedge meet on the way in, and cells of opposite wedges never do" {
+  set_time_limit(3m)
+  tab = open_lab()
+  wait(30s)
+  touch(tab, 85, 18)
+  touch(tab, 82, 30)
+  wait(2s)
+  look(tab)
+  (x, y) = place_of(tab, "lines meet")
+  spot = color_at(tab, x, y)
+  expect 28.1 < x.hypot(y) < 85.0 and is_white(spot) and spot.b < spot.r - 30
+  expect tab.has_text(css(".story"), "most recent common ancestor was born")
+  expect tab.count(css(".founder")) == 1
+
+  touch(tab, 85, 18)
+  touch(tab, -85, -18)
+  wait(2s)
+  expect tab.has_text(css(".story"), "never meet")
+  expect tab.count(css(".founder")) == 2 and tab.count(css(".meeting")) == 0
+
+  tab.click("Obstacles")
+  expect tab.count(css(".tag")) == 0
 }
 
 test "the colony comes back after the GPU is lost" {

@@ -71,3 +71,10 @@ pub fn is_yeast(color: TestColor) -> Bool {
 
 pub fn is_rich_food(color: TestColor) -> Bool { color.r > color.g > color.b and 70 < color.r < 170 }
 pub fn is_white(color: TestColor) -> Bool { min(color.r, min(color.g, color.b)) > 190 }
+
+// The place in the dish that a tag is pinned to.
+pub fn place_of(tab: BrowserTab, tag: Str) -> (F64, F64) {
+  (box, pin) = (tab.bounding_box(css("#dish")), tab.bounding_box(css(".tag", text: tag)))
+  scale = min(box.width, box.height) / 346.0
+  ((pin.x + 1.0 - box.x - box.width / 2.0) / scale, (pin.y + 1.0 - box.y - box.height / 2.0) / scale)
+}

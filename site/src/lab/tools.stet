@@ -4,6 +4,7 @@ import ../rules/mix { Mix }
 import ./marks { Mark, Stroke, wall_radius }
 
 pub table Tool | label: Str | radius: F32 | hint: Str {
+  trace | "Trace" | 0 | "Tap a cell or two to see their ancestry. Scroll or pinch to zoom, and drag to move."
   yeast | "Yeast" | 8 | "Tap to dab the pipette's mix, or drag to streak it."
   wall | "Wall" | wall_radius | "Drag to build a wall, or tap for a pillar."
   gate | "Gate" | wall_radius | "Drag out a wall with a narrow gap, or tap for a short one."
@@ -24,9 +25,10 @@ pub fn Tool.stroke(self, from: Vec2, to: Vec2) -> Stroke {
   }
 }
 
-pub fn Tool.mark(self, from: Vec2, to: Vec2, pipette: Mix) -> Mark {
+pub fn Tool.mark(self, from: Vec2, to: Vec2, pipette: Mix) -> Mark? {
   stroke = @stroke(from, to)
   match self {
+    :trace => none
     :yeast => :drop(stroke, pipette)
     :wall => :wall(stroke)
     :gate => :gate(stroke)

@@ -2,6 +2,7 @@
 import ../lab/culture { Culture }
 import ../lab/experiments { Experiment }
 import ../lab/marks { Mark }
+import ./tracer
 
 pub var experiment = Experiment.luck
 pub var pipette = Experiment.luck.mix()
@@ -21,6 +22,7 @@ pub fn choose(chosen: Experiment) {
   @pipette = chosen.mix()
   @current = prepare(chosen.layout(@pipette))
   @dish_number += 1
+  tracer.clear()
 }
 
 pub fn add(mark: Mark) { mark.apply(edit @current) }

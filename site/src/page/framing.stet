@@ -31,6 +31,12 @@ pub fn Framing.point_at(self, x: F64, y: F64) -> Vec2 {
   vec2(F32((across - 0.5) * span), F32((down - 0.5) * span))
 }
 
+pub fn Framing.pixel_of(self, point: Vec2) -> (F64, F64) {
+  x = zoom.drawn_at(F64(point.x) / span + 0.5, @zoom.x, @zoom.scale, @across())
+  y = zoom.drawn_at(F64(point.y) / span + 0.5, @zoom.y, @zoom.scale, @down())
+  (x, y)
+}
+
 pub fn Framing.camera(self) -> Camera2d {
   top_left = @point_at(0.0, 0.0)
   Camera2d { top_left, size: @point_at(@width, @height) - top_left }

@@ -6,8 +6,9 @@ import ../lab/marks { Stroke }
 import ../lab/tools { Tool }
 import ./bench
 import ./framing { Framing }
+import ./tracer
 
-pub var tool = Tool.yeast
+pub var tool = Tool.trace
 pub var frame = Framing {}
 
 // The point of the dish that the pointer is over.
@@ -37,7 +38,7 @@ pub fn press(event: PointerEvent) {
 
 pub fn move(event: PointerEvent) {
   if @pointers.move(event) is some(motion) {
-    if @is_steering { @frame.follow(motion) } else { drag(motion) }
+    if @is_steering or @tool is :trace { @frame.follow(motion) } else { drag(motion) }
   }
 
   @hover = @frame.point_at(event.x, event.y)
@@ -72,11 +73,17 @@ pub fn turn_wheel(event: PointerEvent) {
   @frame.follow(gestures.wheel(event, always_zooms: true))
 }
 
-fn use_tool(from: Vec2, to: Vec2) { bench.add(@tool.mark(from, to, bench.pipette)) }
+fn use_tool(from: Vec2, to: Vec2) {
+  match @tool.mark(from, to, bench.pipette) {
+    some(mark) => bench.add(mark)
+    none => tracer.touch(to, F32(1.0 + 3.0 / @frame.zoom.scale))
+  }
+}
 
 // What the tool would cover if it were used now.
 pub fn preview() -> List<Stroke> {
   at = @hover else return []
+  if @tool is :trace { return [] }
   if @tool is :gate { return marks.wings_of(@tool.stroke(@gate_start else at, at)) }
   if @pointers.count() > 0 { [Stroke.dot(at, @tool.radius)] } else { [@tool.stroke(at, at)] }
 }

@@ -7,9 +7,11 @@ import extra/zoomable/buttons
 import ../lab/marks { Stroke }
 import ../picture/ink { Ink }
 import ../picture/painter { Painter }
+import ../picture/threads
 import ./bench
 import ./framing
 import ./hand
+import ./tracer
 
 var screen: HTMLCanvasElement? = none
 var has_gpu: Bool? = none
@@ -37,7 +39,8 @@ task paint {
     graphics.resize_to_display(canvas)
     hand.resize(F64(canvas.client_width), F64(canvas.client_height))
     artist.catch_up(bench.current)
-    artist.draw(canvas, hand.frame.camera(), hand.preview().map(outline))
+    inks = threads.of_trace(tracer.traced, tracer.progress) + hand.preview().map(outline)
+    artist.draw(canvas, hand.frame.camera(), inks)
   }
 }
 
@@ -60,6 +63,7 @@ pub view Stage() {
       on.wheel={hand.turn_wheel(event)}
       on.contextmenu={event.prevent_default()}
     ></canvas>
+    <tracer.Tags frame={hand.frame}/>
     <buttons.Buttons
       can_zoom_in={hand.frame.zoom.scale < framing.most_zoom}
       can_zoom_out={hand.frame.zoom.scale > 1.0}

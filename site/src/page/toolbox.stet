@@ -4,6 +4,7 @@ import ../lab/tools { Tool }
 import ./hand
 
 table icon_of(tool: Tool) -> icons.Drawing {
+  :trace => icons.git_fork
   :yeast => icons.pipette
   :wall => icons.brick_wall
   :gate => icons.door_open
