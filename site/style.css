@@ -26,8 +26,17 @@ h2 { margin: 0; font-size: 0.7rem; font-weight: 600; letter-spacing: 0.09em; tex
 .lab button[aria-pressed=true] { color: #0a0e16; background: #dfe8f5; }
 .hint { min-height: 3em; font-size: 0.8rem; }
 
+.figures { display: grid; grid-template-columns: 2fr 3fr 3fr; margin: 0; }
+.figures dt { font-size: 0.75rem; font-weight: 400; color: #8b99b0; }
+.figures dd { margin: 0; font-size: 1.25rem; font-variant-numeric: tabular-nums; }
+
+.chart { width: 100%; height: 7.5rem; border-radius: 0.45rem; background: #121a28; }
+.legend { display: grid; grid-template-columns: repeat(5, 1fr); gap: 0.4rem; margin: 0; padding: 0; list-style: none; }
+.legend li { margin: 0; padding-top: 0.2rem; border-top: 3px solid; font-variant-numeric: tabular-nums; }
+.legend small { display: block; }
+
 .touched b { display: inline-block; width: 1.5em; border-radius: 50%; text-align: center; color: #0a0e16; background: white; }
-.story { color: #c3cddd; }
+.story, .shares p { color: #c3cddd; }
 
 /* The dish */
 .stage { position: relative; min-width: 0; min-height: 0; overflow: hidden; }

@@ -1,5 +1,6 @@
 // Drift at the Frontier: yeast spreads across a dish, by luck and by advantage.
 import ./page/lessons { Lessons }
+import ./page/results { Figures, Shares }
 import ./page/stage { Stage }
 import ./page/toolbox { Toolbox }
 import ./page/tracer { Kinship }
@@ -16,6 +17,8 @@ view Page() {
     </div>
     <Stage/>
     <div class="panel results">
+      <Figures/>
+      <Shares/>
       <Kinship/>
     </div>
   </main>

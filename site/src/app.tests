@@ -1,8 +1,8 @@
 // These tests look at the picture that the GPU draws.
 import test_tabs { css, open_tab, role, wait }
 import ./helpers {
-  color_at, colors_around, drag, dye_of, is_agar, is_rich_food, is_white, place_of, point_at, touch,
-  is_wall, is_yeast, look, open_lab,
+  color_at, colors_around, drag, dye_of, hue_of, is_agar, is_rich_food, is_white, place_of,
+  point_at, touch, is_wall, is_yeast, look, open_lab,
 }
 import ./rules/strain { Dye }
 
@@ -106,28 +106,39 @@ test "a touched cell's line is drawn back to a founder in the drop" {
   expect tab.count(css(".tag")) == 0 and not is_white(color_at(tab, a.0, a.1))
 }
 
-test "two cells of one wedge meet on the way in, and cells of opposite wedges never do" {
+test "two cells' lines meet at a marked ancestor, unless they have different founders" {
   set_time_limit(3m)
   tab = open_lab()
-  wait(30s)
-  touch(tab, 85, 18)
-  touch(tab, 82, 30)
+  tab.click("One cell")
+  wait(32s)
+  touch(tab, 60, 18)
+  touch(tab, 58, 24)
   wait(2s)
   look(tab)
   (x, y) = place_of(tab, "lines meet")
   spot = color_at(tab, x, y)
-  expect 28.1 < x.hypot(y) < 85.0 and is_white(spot) and spot.b < spot.r - 30
+  expect 8.0 < x.hypot(y) < 62.0 and is_white(spot) and spot.b < spot.r - 30
   expect tab.has_text(css(".story"), "most recent common ancestor was born")
   expect tab.count(css(".founder")) == 1
 
-  touch(tab, 85, 18)
-  touch(tab, -85, -18)
+  tab.click("Pure luck")
+  expect tab.count(css(".tag")) == 0
+  touch(tab, 20, 0)
+  touch(tab, -20, 0)
   wait(2s)
   expect tab.has_text(css(".story"), "never meet")
   expect tab.count(css(".founder")) == 2 and tab.count(css(".meeting")) == 0
+}
 
-  tab.click("Obstacles")
-  expect tab.count(css(".tag")) == 0
+test "mutants of one blue cell show as other shades" {
+  set_time_limit(3m)
+  tab = open_lab()
+  tab.click("One cell")
+  wait(45s)
+  look(tab)
+  turns = colors_around(tab, 85, count: 40).map(color => hue_of(color) - F64(Dye.sky.hue))
+  expect turns.any(turn => turn < -10.0) and turns.any(turn => turn > 15.0)
+  expect turns.all(turn => turn.abs() < 55.0)
 }
 
 test "the colony comes back after the GPU is lost" {

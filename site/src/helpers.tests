@@ -54,11 +54,20 @@ pub fn colors_around(tab: BrowserTab, radius: F64, count: Size = 24) -> List<Tes
   })
 }
 
+fn oklab_of(color: TestColor) -> (F64, F64, F64) {
+  colors.rgb(u8(color.r), u8(color.g), u8(color.b)).to_oklab()
+}
+
+pub fn hue_of(color: TestColor) -> F64 {
+  (_, a, b) = oklab_of(color)
+  (-b).atan2(-a).to_degrees() + 180.0
+}
+
 // The dye that a color looks like, unless it's dark or gray.
 pub fn dye_of(color: TestColor) -> Dye? {
-  (lightness, a, b) = colors.rgb(u8(color.r), u8(color.g), u8(color.b)).to_oklab()
+  (lightness, a, b) = oklab_of(color)
   if lightness < 0.42 or a.hypot(b) < 0.08 { return none }
-  Dye.all.max_by(dye => (F64(dye.hue).to_radians() - b.atan2(a)).cos())
+  Dye.all.max_by(dye => (F64(dye.hue) - hue_of(color)).to_radians().cos())
 }
 
 pub fn is_agar(color: TestColor) -> Bool { color.r < color.b and 28 < color.b < 75 }
@@ -76,5 +85,8 @@ pub fn is_white(color: TestColor) -> Bool { min(color.r, min(color.g, color.b)) 
 pub fn place_of(tab: BrowserTab, tag: Str) -> (F64, F64) {
   (box, pin) = (tab.bounding_box(css("#dish")), tab.bounding_box(css(".tag", text: tag)))
   scale = min(box.width, box.height) / 346.0
-  ((pin.x + 1.0 - box.x - box.width / 2.0) / scale, (pin.y + 1.0 - box.y - box.height / 2.0) / scale)
+  (
+    (pin.x + 1.0 - box.x - box.width / 2.0) / scale,
+    (pin.y + 1.0 - box.y - box.height / 2.0) / scale,
+  )
 }

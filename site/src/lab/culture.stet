@@ -4,6 +4,7 @@ import ../rules/agar { Food }
 import ../rules/dish { Dish, Ticket }
 import ../rules/lattice { Side, Site }
 import ../rules/mix { Mix }
+import ./mutagen { Mutagen }
 
 pub const ticks_per_hour = 60
 
@@ -41,15 +42,21 @@ pub fn Culture.inoculate(edit self, sites: [Site], pipette: Mix, density: F64) {
   }
 }
 
-pub fn Culture.tick(edit self) {
+pub fn Culture.tick(edit self, mutating: Mutagen) {
   @dish.tick()
   @unspent += @dish.frontier.size * tickets_per_hour
-  for _ in 0..@unspent / ticks_per_hour { @dish.bud(@draw_ticket()) }
+  for _ in 0..@unspent / ticks_per_hour {
+    ticket = @draw_ticket()
+    if @dish.winner(ticket) is none { continue }
+    mutation = mutating.draw(edit @luck)
+    @dish.bud(ticket, mutation: mutation)
+  }
+
   @unspent %= ticks_per_hour
 }
 
-pub fn Culture.grow_for(edit self, hours: Int) {
-  for _ in 0..hours * ticks_per_hour { @tick() }
+pub fn Culture.grow_for(edit self, hours: Int, mutating: Mutagen = Mutagen {}) {
+  for _ in 0..hours * ticks_per_hour { @tick(mutating) }
 }
 
 // Every site on the frontier, every side and every roll is equally likely. Random numbers are the

@@ -1,6 +1,6 @@
 import shading { Vec2, direction, vec2 }
 import ../rules/mix { Portion }
-import ../rules/strain { Dye }
+import ../rules/strain { Dye, Strain }
 import ./plane
 
 fn grown(seed: Int, pipette: Mix, hours: Int, food: Food = agar.plain) -> Culture {
@@ -35,13 +35,13 @@ test "the order of the colors changes nothing but the colors" {
 
 test "equal strains get equal shares over many dishes, though not in each one" {
   set_time_limit(2m)
-  shares = List.filled_by(100, seed => {
+  shares = List.filled_by(1000, seed => {
     culture = grown(seed, Mix.even(), 4)
     Dye.all.map(dye => share_of(culture, dye))
   })
 
   for dye in Dye.all {
-    expect 0.18 < shares.sum(run => run[Int(dye)]) / 100.0 < 0.22
+    expect 0.19 < shares.sum(run => run[Int(dye)]) / 1000.0 < 0.21
     expect shares.any(run => run[Int(dye)] > 0.3) and shares.any(run => run[Int(dye)] < 0.1)
   }
 }
@@ -76,8 +76,9 @@ test "a colony spreads at the same speed every way" {
 }
 
 test "rich food doubles a colony's speed, and without food it can't grow" {
-  on_plain = grown(3, Mix.even(), 12).dish.tree.cells.size
-  on_rich = grown(3, Mix.even(), 6, food: agar.rich).dish.tree.cells.size
+  on_plain = List.filled_by(30, seed => grown(seed, Mix.even(), 12).dish.agar.eaten).sum()
+  on_rich =
+    List.filled_by(30, seed => grown(seed, Mix.even(), 6, food: agar.rich).dish.agar.eaten).sum()
   expect 0.9 < F64(on_rich) / F64(on_plain) < 1.1
   expect grown(3, Mix.even(), 6, food: 0).dish.tree.cells.all(cell => cell.parent is none)
 }
@@ -85,4 +86,31 @@ test "rich food doubles a colony's speed, and without food it can't grow" {
 test "an empty pipette adds no cells" {
   empty = Mix { portions: [Portion { dye: :coral, parts: 0 }] }
   expect grown(1, empty, 1).dish.tree.cells.is_empty()
+}
+
+// The pairs of a mother's strain and her daughter's, wherever they differ, in about 20,000 births.
+fn changes_under(mutating: Mutagen) -> List<(Strain, Strain)> {
+  var culture = grown(2, Mix.even(), 0)
+  culture.feed(plane.sites_around(Vec2.zero(), 74), agar.rich)
+  culture.grow_for(20, mutating: mutating)
+  cells = culture.dish.tree.cells
+  cells
+    .filter_map(cell => cell.parent.map(id => (cells[id].strain, cell.strain)))
+    .filter(((mother, daughter)) => mother != daughter)
+}
+
+test "mutations come as often as they're set to" {
+  expect changes_under(Mutagen { frequency: :off }).is_empty()
+  expect 8 < changes_under(Mutagen { frequency: :rare }).size < 35
+  expect 100 < changes_under(Mutagen { frequency: :common }).size < 180
+}
+
+test "every mutation starts a new shade, and only changes the rate if it's allowed to" {
+  neutral = changes_under(Mutagen { frequency: :common })
+  expect neutral.all(((mother, daughter)) => (mother.shade.hue - daughter.shade.hue).abs() >= 14)
+  expect neutral.all(((mother, daughter)) => mother.rate == daughter.rate)
+
+  potent = changes_under(Mutagen { frequency: :common, changes_rate: true })
+  expect potent.any(((mother, daughter)) => daughter.rate > mother.rate)
+  expect potent.any(((mother, daughter)) => daughter.rate < mother.rate)
 }

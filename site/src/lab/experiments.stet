@@ -1,8 +1,11 @@
 // The ready-made dishes, each of which shows one idea.
 import math { tau }
 import shading { Vec2, direction, random, sqrt }
+import ../rules/lattice
 import ../rules/mix { Mix, Portion }
+import ../rules/strain { Dye }
 import ./marks { Mark, Stroke, wall_radius }
+import ./mutagen { Mutagen }
 import ./plane
 
 pub table Experiment | title: Str {
@@ -11,6 +14,7 @@ pub table Experiment | title: Str {
   gates              | "Narrow gates"
   obstacles          | "Obstacles"
   feast              | "Rich food"
+  mutants            | "One cell"
   empty              | "Empty dish"
 }
 
@@ -21,21 +25,22 @@ pub fn Experiment.lesson(self) -> Str {
     :gates => "Whoever reaches a gate first founds everything behind it. A color can vanish here without being any worse."
     :obstacles => "Families that run into a pillar end there. Those that graze its sides inherit all the ground behind it."
     :feast => "Every color grows twice as fast on rich food. These bulges look like an advantage, but they go to whoever was nearest."
+    :mutants => "Everything here descends from one cell. Each mutation starts a new shade. Most are buried at once, and a few faster ones flare out."
     :empty => "Mix the pipette, dab some yeast, and add walls, gates and food of your own."
   }
 }
 
-pub fn Experiment.mix(self) -> Mix {
-  if self is not :advantage { return Mix.even() }
-  Mix {
-    portions: [
-      Portion { dye: :coral, parts: 0 },
-      Portion { dye: :gold, parts: 4, rate: 115 },
-      Portion { dye: :mint },
-      Portion { dye: :sky },
-      Portion { dye: :violet },
-    ],
-  }
+pub fn Experiment.mix(self) -> Mix { Mix { portions: Dye.all.map(dye => portion_of(self, dye)) } }
+
+table portion_of(experiment: Experiment, dye: Dye) -> Portion {
+  :advantage | :gold => Portion { dye, parts: 5, rate: 115 }
+  :mutants   | :sky  => Portion { dye }
+  :mutants   | _     => Portion { dye, parts: 0 }
+  _          | _     => Portion { dye }
+}
+
+pub fn Experiment.mutagen(self) -> Mutagen {
+  if self is :mutants { Mutagen { frequency: :common, changes_rate: true } } else { Mutagen {} }
 }
 
 pub fn Experiment.layout(self, pipette: Mix) -> List<Mark> {
@@ -47,6 +52,7 @@ pub fn Experiment.layout(self, pipette: Mix) -> List<Mark> {
       [poured, drop] + gated_ring(58, gates: 6, turn: 0) + gated_ring(108, gates: 3, turn: tau / 4)
     :obstacles => [poured, drop] + pillars()
     :feast => [poured, drop] + spiral_roads()
+    :mutants => [poured, :lone_cell(lattice.center, pipette)]
     :empty => [poured]
   }
 }

@@ -39,8 +39,8 @@ test "by luck, every color wins sometimes, and only a few families last" {
 
 test "with a slight advantage, rare gold wins most runs" {
   set_time_limit(3m)
-  leaders = List.filled_by(20, seed => leader(run(:advantage, seed, 60), 158))
-  expect leaders.count(dye => dye == :gold) >= 14
+  leaders = List.filled_by(80, seed => leader(run(:advantage, seed, 60), 158))
+  expect leaders.count(dye => dye == :gold) >= 56
 }
 
 test "three gates let hardly more than three families reach the rim" {

@@ -22,11 +22,18 @@ pub fn Stroke.dot(at: Vec2, radius: F32) -> Stroke { Stroke { from: at, to: at, 
 fn Stroke.sites(self) -> List<Site> { plane.sites_along(@from, @to, @radius) }
 
 // A gate is a wall with a gap in its middle. A wipe leaves plain agar.
-pub type Mark = drop(Stroke, Mix) | wall(Stroke) | gate(Stroke) | food(Stroke) | wipe(Stroke)
+pub type Mark =
+  | drop(Stroke, Mix)
+  | lone_cell(Site, Mix)
+  | wall(Stroke)
+  | gate(Stroke)
+  | food(Stroke)
+  | wipe(Stroke)
 
 pub fn Mark.apply(self, edit target: Culture) {
   match self {
     :drop(stroke, pipette) => target.inoculate(stroke.sites(), pipette, drop_density)
+    :lone_cell(site, pipette) => target.inoculate([site], pipette, 1.0)
     :wall(stroke) => target.set_walls(stroke.sites(), true)
     :gate(stroke) => {
       // Any wall that's already there would block the gap.

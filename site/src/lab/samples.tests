@@ -11,7 +11,13 @@ pub fn forked_dish() -> Dish {
   var plate = Dish()
   plate.add_founder(lattice.center, Strain { dye: :mint })
   plate.add_founder(lattice.center - 5, Strain { dye: :gold, rate: 115 })
-  births: List<(Int, Side)> = [(1, :west), (2, :west), (3, :west), (2 + lattice.width, :north_west), (4, :west)]
+  births: List<(Int, Side)> = [
+    (1, :west),
+    (2, :west),
+    (3, :west),
+    (2 + lattice.width, :north_west),
+    (4, :west),
+  ]
   for (offset, side) in births {
     for _ in 0..60 { plate.tick() }
     plate.set_food(lattice.center + offset, 1)
@@ -20,4 +26,3 @@ pub fn forked_dish() -> Dish {
 
   plate
 }
-

@@ -4,12 +4,12 @@ import ../rules/mix { Mix }
 import ./marks { Mark, Stroke, wall_radius }
 
 pub table Tool | label: Str | radius: F32 | hint: Str {
-  trace | "Trace" | 0 | "Tap a cell or two to see their ancestry. Scroll or pinch to zoom, and drag to move."
-  yeast | "Yeast" | 8 | "Tap to dab the pipette's mix, or drag to streak it."
-  wall | "Wall" | wall_radius | "Drag to build a wall, or tap for a pillar."
-  gate | "Gate" | wall_radius | "Drag out a wall with a narrow gap, or tap for a short one."
-  food | "Food" | 9 | "Paint rich food, on which cells divide twice as often."
-  wipe | "Wipe" | 8 | "Wipe away walls and rich food."
+  trace        | "Trace"    | 0           | "Tap a cell or two to see their ancestry. Scroll or pinch to zoom, and drag to move."
+  yeast        | "Yeast"    | 8           | "Tap to dab the pipette's mix, or drag to streak it."
+  wall         | "Wall"     | wall_radius | "Drag to build a wall, or tap for a pillar."
+  gate         | "Gate"     | wall_radius | "Drag out a wall with a narrow gap, or tap for a short one."
+  food         | "Food"     | 9           | "Paint rich food, on which cells divide twice as often."
+  wipe         | "Wipe"     | 8           | "Wipe away walls and rich food."
 }
 
 const pillar_radius: F32 = 9

@@ -1,7 +1,7 @@
 // Which part of the dish the canvas shows.
+import shading { Camera2d, Vec2, vec2 }
 import extra/gestures { Motion }
 import extra/zoomable/zoom { Extent, Zoom }
-import shading { Camera2d, Vec2, vec2 }
 import ../rules/lattice
 
 pub const most_zoom = 16.0

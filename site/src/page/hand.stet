@@ -1,7 +1,7 @@
 // What the pointer does to the dish. One finger or the main button uses the tool. Two fingers, the
 // other buttons and the wheel move the view.
-import extra/gestures { Motion }
 import shading { Vec2 }
+import extra/gestures { Motion }
 import ../lab/marks { Stroke }
 import ../lab/tools { Tool }
 import ./bench

@@ -45,7 +45,14 @@ task paint {
 }
 
 fn outline(stroke: Stroke) -> Ink {
-  Ink { from: stroke.from, to: stroke.to, radius: stroke.radius, weight: 0.7, color: white, shadow: 0.5 }
+  Ink {
+    from: stroke.from,
+    to: stroke.to,
+    radius: stroke.radius,
+    weight: 0.7,
+    color: white,
+    shadow: 0.5,
+  }
 }
 
 pub view Stage() {

@@ -6,10 +6,10 @@ import ./hand
 table icon_of(tool: Tool) -> icons.Drawing {
   :trace => icons.git_fork
   :yeast => icons.pipette
-  :wall => icons.brick_wall
-  :gate => icons.door_open
-  :food => icons.candy
-  :wipe => icons.eraser
+  :wall  => icons.brick_wall
+  :gate  => icons.door_open
+  :food  => icons.candy
+  :wipe  => icons.eraser
 }
 
 pub view Toolbox() {

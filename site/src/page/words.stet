@@ -1,5 +1,6 @@
 // The sentences that describe cells and their kinship.
 import ../lab/ancestry { Trace }
+import ../lab/census { Census }
 import ../lab/culture
 import ../rules/pedigree { Cell }
 import ../rules/strain { Strain }
@@ -15,7 +16,13 @@ pub fn strain_name(kind: Strain) -> Text {
     else => ", {kind.rate - 100}% faster"
   }
 
-  "{kind.dye.label}{pace}"
+  changes = if kind.mutations == 0 {
+    ""
+  } else {
+    " with {kind.mutations.with_noun("mutation", "mutations")}"
+  }
+
+  "{kind.dye.label}{changes}{pace}"
 }
 
 pub fn origin(cell: Cell) -> Text {
@@ -35,4 +42,10 @@ pub fn kinship(traced: Trace) -> Text {
       "Their most recent common ancestor was {origin(meeting)}, {generations(a)} before A and {b.size - 1} before B."
     }
   }
+}
+
+pub fn survivors(counted: Census) -> Text {
+  if counted.founders == 0 { return "There's no yeast in the dish yet." }
+  verb = if counted.families == 1 { "has" } else { "have" }
+  "Of {counted.founders.with_noun("founder", "founders")}, {counted.families.with_commas()} still {verb} family at the edge."
 }

@@ -18,5 +18,6 @@ test "two cells are told how far back their lines meet" {
 test "a strain is named by its color and its rate" {
   expect strain_name(Strain { dye: :sky }) == "Sky"
   expect strain_name(Strain { dye: :gold, rate: 115 }) == "Gold, 15% faster"
-  expect strain_name(Strain { dye: :mint, rate: 92 }) == "Mint, 8% slower"
+  expect strain_name(Strain { dye: :mint, rate: 92, mutations: 2 })
+    == "Mint with 2 mutations, 8% slower"
 }

@@ -16,8 +16,18 @@ const shadow_width: F32 = 4
 pub fn draw(edit pass: RenderPass, inks: [Ink], unit: F32) {
   if inks.is_empty() { return }
   sent = gpu.Buffer.of(inks)
-  pass.draw_quads(sent, :alpha, ink => ink.quad(unit), (pixel, ink) => ink.shadow_at(pixel.position_2d(), unit))
-  pass.draw_quads(sent, :alpha, ink => ink.quad(unit), (pixel, ink) => ink.color_at(pixel.position_2d(), unit))
+  pass.draw_quads(
+    sent,
+    :alpha,
+    ink => ink.quad(unit),
+    (pixel, ink) => ink.shadow_at(pixel.position_2d(), unit),
+  )
+  pass.draw_quads(
+    sent,
+    :alpha,
+    ink => ink.quad(unit),
+    (pixel, ink) => ink.color_at(pixel.position_2d(), unit),
+  )
 }
 
 fn Ink.quad(self, unit: F32) -> Quad {

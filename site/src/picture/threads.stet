@@ -11,7 +11,8 @@ const shared_color = rgb(1, 0.9, 0.6)
 pub fn of_trace(traced: Trace, progress: F32) -> List<Ink> {
   // Two branches reach their meeting together, and then the trunk starts.
   split: F32 = if traced.trunk.size > 1 { 0.6 } else { 1 }
-  var inks = thread(traced.trunk, (progress - 0.6) / 0.4).map(piece => Ink { ..piece, weight: 2, color: shared_color })
+  var inks = thread(traced.trunk, (progress - 0.6) / 0.4)
+    .map(piece => Ink { ..piece, weight: 2, color: shared_color })
   for branch in traced.branches { inks += thread(branch, progress / split) }
   inks += traced.touched().map(cell => dot(cell, 4))
   if progress >= split and traced.meeting is some(cell) {

@@ -3,7 +3,7 @@
 import ./agar { Agar, Food }
 import ./lattice { Side, Site, site_count }
 import ./pedigree { Cell, CellId, Pedigree }
-import ./strain { Strain }
+import ./strain { Mutation, Strain }
 
 // Everything beyond the rim is glass.
 pub type Ground = open | wall | glass | cell(CellId)
@@ -93,12 +93,12 @@ pub fn Dish.winner(self, ticket: Ticket) -> CellId? {
 }
 
 // If the ticket has a winner, it buds a daughter into the ticket's site.
-pub fn Dish.bud(edit self, ticket: Ticket) {
+pub fn Dish.bud(edit self, ticket: Ticket, mutation: Mutation? = none) {
   spec mother = old @winner(ticket)
 
   claim if mother is none { identical(self, old self) }
   claim if mother is some(id) {
-    kind = (old @tree.cells)[id].strain
+    kind = (old @tree.cells)[id].strain.passed_on(mutation)
     @tree.cells
         == old @tree.cells + [Cell { site: ticket.site, parent: id, strain: kind, born: @clock }]
       and @agar.food == (old @agar.food).with_item_at(ticket.site, old @agar.food[ticket.site] - 1)
@@ -108,7 +108,7 @@ pub fn Dish.bud(edit self, ticket: Ticket) {
   claim every site, before in old @ground { before is :open or @ground[site] == before }
 
   parent = @winner(ticket) else return
-  kind = @tree.cells[parent].strain
+  kind = @tree.cells[parent].strain.passed_on(mutation)
   @agar.eat(ticket.site)
   settle(edit @ground, edit @frontier, ticket.site, @tree.cells.size)
   @tree.add(Cell { site: ticket.site, parent, strain: kind, born: @clock })

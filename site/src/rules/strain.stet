@@ -21,3 +21,29 @@ pub data Shade { hue: Int = 0, lightness: Int = 0 }
 
 // Only `rate` has any effect on growth.
 pub data Strain { dye: Dye, rate: Rate = 100, shade: Shade = Shade {}, mutations: Size = 0 }
+
+// A shade stays this near to its dye, so that a mutant still looks like one of the family.
+const widest_turn = 45
+
+pub data Mutation { turn: Int, lightness: Int, rate_change: Int }
+
+// The strain that a daughter gets.
+pub fn Strain.passed_on(self, mutation: Mutation?) -> Strain {
+  claim result.dye == @dye
+  claim (result == self) == (mutation is none)
+
+  change = mutation else return self
+  turn = if (@shade.hue + change.turn).abs() > widest_turn { -change.turn } else { change.turn }
+  Strain {
+    dye: @dye,
+    rate: (@rate + change.rate_change).clamp(slowest, fastest),
+    shade: Shade { hue: @shade.hue + turn, lightness: change.lightness },
+    mutations: @mutations + 1,
+  }
+}
+
+test "a mutation turns back from the edge of its dye, and can't pass the fastest rate" {
+  mother = Strain { dye: :sky, rate: 195, shade: Shade { hue: 40 }, mutations: 2 }
+  expect mother.passed_on(Mutation { turn: 20, lightness: 5, rate_change: 12 })
+    == Strain { dye: :sky, rate: 200, shade: Shade { hue: 20, lightness: 5 }, mutations: 3 }
+}

@@ -1,0 +1,60 @@
+// The figures and the chart of who holds the edge.
+import ../lab/census { Census }
+import ../picture/palette
+import ../rules/strain { Dye }
+import ./notebook
+import ./words
+
+pub view Figures() {
+  <dl class="figures">
+    <div><dt>"Hour"</dt><dd id="hour">"{words.hour_of(notebook.latest.clock)}"</dd></div>
+    <div><dt>"Cells"</dt><dd id="cells">{notebook.latest.cells.with_commas()}</dd></div>
+    <div><dt>"Food left"</dt><dd id="food">{notebook.latest.food_left.with_commas()}</dd></div>
+  </dl>
+}
+
+pub view Shares() {
+  <section class="shares">
+    <h2>"Who holds the edge"</h2>
+    <svg
+      class="chart"
+      viewBox="0 0 100 100"
+      preserveAspectRatio="none"
+      role="img"
+      aria-label="Each color's share of the edge over time"
+    >
+      for dye in Dye.all {
+        <polygon points={band(notebook.history, dye)} fill={palette.color_of(dye)}/>
+      }
+    </svg>
+    <ul class="legend">
+      for dye in Dye.all {
+        <li style.border-color={palette.color_of(dye)}>
+          <small>"{dye.label} "</small>
+          "{notebook.latest.edge.percent(dye).to_fixed(0)}%"
+        </li>
+      }
+    </ul>
+    <p id="families">{words.survivors(notebook.latest)}</p>
+    if notebook.latest.edge.total() > 0 {
+      <p id="pace">"The edge's mean growth rate is {notebook.latest.mean_rate.to_fixed(0)}%."</p>
+    }
+  </section>
+}
+
+// The chart has room for an ordinary run, and squeezes up for a longer one.
+const usual_ticks = 3300
+
+// The outline of a dye's band, which lies under those of the dyes before it.
+fn band(history: [Census], dye: Dye) -> Text {
+  ticks = max(history.last()?.clock else 0, usual_ticks)
+  top = history.map(counted => corner(counted, Int(dye), ticks))
+  bottom = history.map(counted => corner(counted, Int(dye) + 1, ticks))
+  (top + bottom.reversed()).join(" ")
+}
+
+fn corner(counted: Census, dyes_above: Int, ticks: Int) -> Text {
+  x = 100.0 * F64(counted.clock) / F64(ticks)
+  y = Dye.all[..dyes_above].sum(dye => counted.edge.percent(dye))
+  "{x.to_fixed(1)},{y.to_fixed(1)}"
+}

@@ -1,0 +1,44 @@
+// These tests read the page's words and figures, which need no GPU.
+import test_tabs { BrowserTab, css, open_blank_tab, wait }
+
+with test_tabs
+
+fn open_panels() -> BrowserTab {
+  tab = open_blank_tab()
+  tab.set_frame_rate(4)
+  tab.visit("/")
+  tab
+}
+
+fn figure(tab: BrowserTab, id: Str) -> Int {
+  tab.texts(css(id))[0].replace(",", "").to_int() else panic("a figure is a number")
+}
+
+fn percents(tab: BrowserTab) -> List<Int> {
+  tab.texts(css(".legend li")).filter_map(item => item.cut(' ').1?.replace("%", "").to_int())
+}
+
+test "the food falls by one for each new cell" {
+  tab = open_panels()
+  (hour, cells, food) = (figure(tab, "#hour"), figure(tab, "#cells"), figure(tab, "#food"))
+  wait(10500ms)
+  expect figure(tab, "#hour") == hour + 10 and figure(tab, "#cells") > cells + 5000
+  expect figure(tab, "#cells") + figure(tab, "#food") == cells + food
+}
+
+test "the legend has each color's share" {
+  tab = open_panels()
+  expect 98 <= percents(tab).sum() <= 102
+  tab.click("One cell")
+  expect tab.texts(css(".legend li")) == ["Coral 0%", "Gold 0%", "Mint 0%", "Sky 100%", "Violet 0%"]
+  expect tab.texts(css("#families")) == ["Of 1 founder, 1 still has family at the edge."]
+  expect tab.texts(css("#pace")) == ["The edge's mean growth rate is 100%."]
+}
+
+test "an empty dish says so, and its clock waits" {
+  tab = open_panels()
+  tab.click("Empty dish")
+  wait(3s)
+  expect tab.texts(css("#families")) == ["There's no yeast in the dish yet."]
+  expect figure(tab, "#hour") == 0 and figure(tab, "#cells") == 0
+}
