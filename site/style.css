@@ -26,6 +26,21 @@ h2 { margin: 0; font-size: 0.7rem; font-weight: 600; letter-spacing: 0.09em; tex
 .lab button[aria-pressed=true] { color: #0a0e16; background: #dfe8f5; }
 .hint { min-height: 3em; font-size: 0.8rem; }
 
+.panel .pipette { gap: 0.3rem; }
+.pipette > button { margin-top: 0.4rem; }
+.portion { display: grid; grid-template-columns: 3.4rem 1fr 1.3rem 1fr 2.3rem; gap: 0.35rem; align-items: center; font-size: 0.8rem; }
+.portion small { grid-column: span 2; }
+.portion button { color: inherit; font-weight: 600; text-align: left; }
+.portion span { color: #c3cddd; font-variant-numeric: tabular-nums; }
+.portion input { width: 100%; min-width: 0; height: 1.2rem; margin: 0; color: inherit; accent-color: currentColor; }
+.portion.unused { opacity: 0.5; }
+
+.mutations .segmented { width: 100%; }
+.mutations label { font-size: 0.8rem; font-weight: 400; }
+.segmented button { flex: 1; }
+.controls { display: flex; gap: 0.35rem; justify-content: space-between; align-items: center; }
+.controls button { padding-inline: 0.55rem; white-space: nowrap; }
+
 .figures { display: grid; grid-template-columns: 2fr 3fr 3fr; margin: 0; }
 .figures dt { font-size: 0.75rem; font-weight: 400; color: #8b99b0; }
 .figures dd { margin: 0; font-size: 1.25rem; font-variant-numeric: tabular-nums; }
@@ -34,6 +49,10 @@ h2 { margin: 0; font-size: 0.7rem; font-weight: 600; letter-spacing: 0.09em; tex
 .legend { display: grid; grid-template-columns: repeat(5, 1fr); gap: 0.4rem; margin: 0; padding: 0; list-style: none; }
 .legend li { margin: 0; padding-top: 0.2rem; border-top: 3px solid; font-variant-numeric: tabular-nums; }
 .legend small { display: block; }
+
+.panel .runs { gap: 0.2rem; }
+.run { display: grid; grid-template-columns: 1fr 2.5rem; align-items: center; text-align: right; }
+.run div { display: flex; height: 0.7rem; border-radius: 0.2rem; overflow: hidden; }
 
 .touched b { display: inline-block; width: 1.5em; border-radius: 50%; text-align: center; color: #0a0e16; background: white; }
 .story, .shares p { color: #c3cddd; }

@@ -1,6 +1,9 @@
 // Drift at the Frontier: yeast spreads across a dish, by luck and by advantage.
+import widgets/tooltips
+import ./page/incubator { Controls }
 import ./page/lessons { Lessons }
-import ./page/results { Figures, Shares }
+import ./page/pipette { Mutations, Pipette }
+import ./page/results { EarlierRuns, Figures, Shares }
 import ./page/stage { Stage }
 import ./page/toolbox { Toolbox }
 import ./page/tracer { Kinship }
@@ -14,12 +17,17 @@ view Page() {
       </hgroup>
       <Lessons/>
       <Toolbox/>
+      <Pipette/>
+      <Mutations/>
     </div>
     <Stage/>
     <div class="panel results">
+      <Controls/>
       <Figures/>
       <Shares/>
       <Kinship/>
+      <EarlierRuns/>
     </div>
+    <tooltips.Tooltips/>
   </main>
 }

@@ -58,6 +58,12 @@ test "each tool leaves its mark where it's used" {
   expect is_rich_food(color_at(tab, -30, -100)) and is_agar(color_at(tab, 30, -100))
   expect is_wall(color_at(tab, 0, 100)) and is_wall(color_at(tab, 70, 100))
   expect is_agar(color_at(tab, 20.5, 100))
+
+  // They're all there in the next run too.
+  tab.click("Run again")
+  wait(3s)
+  look(tab)
+  expect is_yeast(color_at(tab, -90, 60)) and is_wall(color_at(tab, 95, 60))
 }
 
 test "a ring shows what the tool will cover" {

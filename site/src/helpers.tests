@@ -71,7 +71,7 @@ pub fn dye_of(color: TestColor) -> Dye? {
 }
 
 pub fn is_agar(color: TestColor) -> Bool { color.r < color.b and 28 < color.b < 75 }
-pub fn is_wall(color: TestColor) -> Bool { color.r > 140 and 0 <= color.b - color.r < 30 }
+pub fn is_wall(color: TestColor) -> Bool { 140 < color.r <= color.g <= color.b < color.r + 30 }
 
 // A pixel that two colors share can be gray, so this goes by brightness.
 pub fn is_yeast(color: TestColor) -> Bool {

@@ -42,3 +42,56 @@ test "an empty dish says so, and its clock waits" {
   expect tab.texts(css("#families")) == ["There's no yeast in the dish yet."]
   expect figure(tab, "#hour") == 0 and figure(tab, "#cells") == 0
 }
+
+test "the dish can be paused and sped up" {
+  tab = open_panels()
+  tab.click("Pause")
+  (hour, cells) = (figure(tab, "#hour"), figure(tab, "#cells"))
+  wait(2s)
+  expect figure(tab, "#cells") == cells
+  tab.click("4×")
+  tab.click("Play")
+  wait(2100ms)
+  expect figure(tab, "#hour") == hour + 8
+}
+
+test "starting over uses the pipette's parts and rates" {
+  tab = open_panels()
+  tab.click("Only Mint")
+  tab.type("Mint growth rate", "120")
+  tab.click("Start over with this mix")
+  expect percents(tab) == [0, 0, 100, 0, 0]
+  expect tab.texts(css("#pace")) == ["The edge's mean growth rate is 120%."]
+
+  tab.type("Coral parts", "20")
+  tab.click("Start over with this mix")
+  expect 62 <= percents(tab)[0] <= 71
+}
+
+test "mutations change the rate only when that's switched on" {
+  tab = open_panels()
+  tab.click("One cell")
+  expect tab.is_checked("They can change the growth rate")
+  expect tab.attribute("Common", "aria-pressed") == "true"
+  tab.click("They can change the growth rate")
+  tab.click("4×")
+  wait(10s)
+  expect tab.texts(css("#pace")) == ["The edge's mean growth rate is 100%."]
+}
+
+test "running again keeps the last result, and has different luck" {
+  tab = open_panels()
+  tab.click("Obstacles")
+  wait(12100ms)
+  first = tab.texts(css(".legend li"))
+  tab.click("Run again")
+  expect figure(tab, "#hour") == 0
+  expect tab.attribute(css(".run"), "aria-label") == first.join(", ")
+
+  wait(12100ms)
+  expect tab.texts(css(".legend li")) != first
+  tab.click("Run again")
+  expect tab.count(css(".run")) == 2
+  tab.click("Pure luck")
+  expect tab.count(css(".run")) == 0
+}

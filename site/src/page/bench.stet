@@ -1,62 +1,66 @@
-// The dish that's on the bench, and the clock that grows it.
+// The dish that's on the bench, and how it was set up.
 import ../lab/culture { Culture }
 import ../lab/experiments { Experiment }
 import ../lab/marks { Mark }
 import ./notebook
+import ./pipette
 import ./tracer
 
 pub var experiment = Experiment.luck
-pub var pipette = Experiment.luck.mix()
-pub var mutating = Experiment.luck.mutagen()
 pub var current = Culture(0)
 
 // This goes up whenever a fresh dish replaces the current one.
-pub var dish_number = 1
+pub var dish_number = 0
 
-fn prepare(layout: [Mark]) -> Culture {
-  var fresh = Culture(Random.below(1 << 40))
-  for mark in layout { mark.apply(edit fresh) }
-  fresh
-}
+// The experiment's marks, and then those that the person has added.
+var layout: List<Mark> = []
+
+const ticks_per_count = 20
 
 pub fn choose(chosen: Experiment) {
   @experiment = chosen
-  @pipette = chosen.mix()
-  @mutating = chosen.mutagen()
-  @current = prepare(chosen.layout(@pipette))
+  pipette.load(chosen)
+  start_over()
+}
+
+// Sets the experiment up from scratch, with whatever is in the pipette.
+pub fn start_over() {
+  @layout = @experiment.layout(pipette.contents)
+  notebook.clear()
+  pour()
+}
+
+// Repeats the whole layout with new luck, and keeps the last result to compare.
+pub fn run_again() {
+  notebook.turn_page()
+  pour()
+}
+
+fn pour() {
+  var fresh = Culture(Random.below(1 << 40))
+  for mark in @layout { mark.apply(edit fresh) }
+  @current = fresh
   @dish_number += 1
   tracer.clear()
-  notebook.turn_page()
   notebook.record(@current.dish)
 }
 
 pub fn add(mark: Mark) {
+  @layout.push(mark)
   mark.apply(edit @current)
   notebook.record(@current.dish)
 }
 
-const ticks_per_count = 20
+// A run is over once nothing can grow, and the last bud has had an hour to swell.
+pub live is_over = not notebook.latest.is_growing and not has_young_cells()
 
-// The clock stops while nothing can grow.
-fn tick() {
-  if not notebook.latest.is_growing { return }
-  @current.tick(@mutating)
-  if @current.dish.clock % ticks_per_count == 0 { notebook.record(@current.dish) }
+fn has_young_cells() -> Bool {
+  youngest = @current.dish.tree.cells.last() else return false
+  @current.dish.clock - youngest.born < culture.ticks_per_hour
 }
 
-// An hour in the dish takes a second.
-task grow {
-  choose(:luck)
-  var last_frame = await Window.next_frame(), ticks_due = 0.5
-  loop {
-    now = await Window.next_frame()
-
-    // A hidden tab gets no frames, so the gap is limited.
-    ticks_due += min(now - last_frame, 250.0) / 1000.0 * F64(culture.ticks_per_hour)
-    last_frame = now
-    while ticks_due >= 1.0 {
-      tick()
-      ticks_due -= 1.0
-    }
-  }
+pub fn tick() {
+  if @is_over { return }
+  @current.tick(pipette.mutating)
+  if @current.dish.clock % ticks_per_count == 0 { notebook.record(@current.dish) }
 }

@@ -6,6 +6,7 @@ import ../lab/marks { Stroke }
 import ../lab/tools { Tool }
 import ./bench
 import ./framing { Framing }
+import ./pipette
 import ./tracer
 
 pub var tool = Tool.trace
@@ -74,7 +75,7 @@ pub fn turn_wheel(event: PointerEvent) {
 }
 
 fn use_tool(from: Vec2, to: Vec2) {
-  match @tool.mark(from, to, bench.pipette) {
+  match @tool.mark(from, to, pipette.contents) {
     some(mark) => bench.add(mark)
     none => tracer.touch(to, F32(1.0 + 3.0 / @frame.zoom.scale))
   }

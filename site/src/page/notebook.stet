@@ -7,10 +7,21 @@ pub var latest = Census {}
 // The edge at each count of this run.
 pub var history: List<Census> = []
 
+// How the last few runs of this layout ended, newest first.
+pub var earlier_runs: List<Census> = []
+
+const most_runs = 6
+
 pub fn record(plate: Dish) {
   @latest = Census.of(plate)
   if @history.last()?.clock == @latest.clock { _ = @history.pop() }
   if @latest.edge.total() > 0 { @history.push(@latest) }
 }
 
-pub fn turn_page() { @history = [] }
+pub fn turn_page() {
+  if @history.last() is some(outcome) and outcome.clock > 0 { @earlier_runs.insert(0, outcome) }
+  if @earlier_runs.size > most_runs { @earlier_runs.truncate(most_runs) }
+  @history = []
+}
+
+pub fn clear() { (@history, @earlier_runs) = ([], []) }

@@ -42,6 +42,23 @@ pub view Shares() {
   </section>
 }
 
+pub view EarlierRuns() {
+  if notebook.earlier_runs.is_empty() { return }
+  <section class="runs">
+    <h2>"Earlier runs"</h2>
+    for place, outcome in notebook.earlier_runs key place {
+      <div class="run" role="img" aria-label={words.shares(outcome)} data-tip={words.shares(outcome)}>
+        <div>
+          for dye in Dye.all {
+            <span style.width="{outcome.edge.percent(dye)}%" style.background-color={palette.color_of(dye)}></span>
+          }
+        </div>
+        <small>"{words.hour_of(outcome.clock)} h"</small>
+      </div>
+    }
+  </section>
+}
+
 // The chart has room for an ordinary run, and squeezes up for a longer one.
 const usual_ticks = 3300
 

@@ -3,7 +3,7 @@ import ../lab/ancestry { Trace }
 import ../lab/census { Census }
 import ../lab/culture
 import ../rules/pedigree { Cell }
-import ../rules/strain { Strain }
+import ../rules/strain { Dye, Strain }
 
 pub const letters = ["A", "B"]
 
@@ -48,4 +48,8 @@ pub fn survivors(counted: Census) -> Text {
   if counted.founders == 0 { return "There's no yeast in the dish yet." }
   verb = if counted.families == 1 { "has" } else { "have" }
   "Of {counted.founders.with_noun("founder", "founders")}, {counted.families.with_commas()} still {verb} family at the edge."
+}
+
+pub fn shares(counted: Census) -> Text {
+  Dye.all.map(dye => "{dye.label} {counted.edge.percent(dye).to_fixed(0)}%").join(", ")
 }

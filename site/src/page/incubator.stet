@@ -1,0 +1,48 @@
+// The clock that grows the dish, and its buttons.
+import icons { Icon }
+import ../lab/culture
+import ./bench
+
+table Speed | label: Str | hours_per_second: F64 {
+  slow | "¼×" | 0.25
+  usual | "1×" | 1.0
+  fast | "4×" | 4.0
+}
+
+var speed = Speed.usual
+var is_paused = false
+
+pub fn toggle_pause() { @is_paused = not @is_paused }
+
+task grow {
+  bench.choose(:luck)
+  var last_frame = await Window.next_frame(), ticks_due = 0.5
+  loop {
+    now = await Window.next_frame()
+
+    // A hidden tab gets no frames, so the gap is limited.
+    seconds = if @is_paused { 0.0 } else { min(now - last_frame, 250.0) / 1000.0 }
+    last_frame = now
+    ticks_due += seconds * @speed.hours_per_second * F64(culture.ticks_per_hour)
+    while ticks_due >= 1.0 {
+      bench.tick()
+      ticks_due -= 1.0
+    }
+  }
+}
+
+pub view Controls() {
+  live verb = if @is_paused { "Play" } else { "Pause" }
+
+  <div class="controls">
+    <button class="icon" aria-label={@verb} data-tip={@verb} on.click={toggle_pause()}>
+      <Icon name={if @is_paused { icons.play } else { icons.pause }}/>
+    </button>
+    <div class="segmented" role="group" aria-label="Speed">
+      for choice in Speed.all {
+        <button aria-pressed={choice == @speed} on.click={@speed = choice}>{choice.label}</button>
+      }
+    </div>
+    <button class.primary={bench.is_over} data-tip="Repeat this dish with new luck" on.click={bench.run_again()}>"Run again"</button>
+  </div>
+}
