@@ -36,7 +36,7 @@ h2 { margin: 0; font-size: 0.7rem; font-weight: 600; letter-spacing: 0.09em; tex
 .portion.unused { opacity: 0.5; }
 
 .mutations .segmented { width: 100%; }
-.mutations label { font-size: 0.8rem; font-weight: 400; }
+.panel label { font-size: 0.8rem; font-weight: 400; }
 .segmented button { flex: 1; }
 .controls { display: flex; gap: 0.35rem; justify-content: space-between; align-items: center; }
 .controls button { padding-inline: 0.55rem; white-space: nowrap; }

@@ -1,8 +1,8 @@
 // These tests look at the picture that the GPU draws.
 import test_tabs { css, open_tab, role, wait }
 import ./helpers {
-  color_at, colors_around, drag, dye_of, hue_of, is_agar, is_rich_food, is_white, place_of,
-  point_at, touch, is_wall, is_yeast, look, open_lab,
+  brightness, color_at, colors_around, drag, dye_of, hue_of, is_agar, is_rich_food, is_white,
+  place_of, point_at, touch, is_wall, is_yeast, look, open_lab,
 }
 import ./rules/strain { Dye }
 
@@ -145,6 +145,26 @@ test "mutants of one blue cell show as other shades" {
   turns = colors_around(tab, 85, count: 40).map(color => hue_of(color) - F64(Dye.sky.hue))
   expect turns.any(turn => turn < -10.0) and turns.any(turn => turn > 15.0)
   expect turns.all(turn => turn.abs() < 55.0)
+}
+
+test "ancestors show as veins, and can be lit alone" {
+  set_time_limit(3m)
+  tab = open_lab()
+  tab.click("One cell")
+  tab.click("None")
+  tab.click("4×")
+  wait(8s)
+  tab.click("Pause")
+  for _ in 0..2 { tab.click("Zoom in") }
+
+  // The founder is in the center, and is everyone's ancestor. Most other cells are nobody's.
+  look(tab)
+  others = colors_around(tab, 60).map(brightness).sorted()
+  expect others[0] > 120 and brightness(color_at(tab, 0, 0)) > others[12] + 30
+
+  tab.click("Show all surviving lines")
+  look(tab)
+  expect colors_around(tab, 60).count(is_yeast) < 8 and is_yeast(color_at(tab, 0, 0))
 }
 
 test "the colony comes back after the GPU is lost" {

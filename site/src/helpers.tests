@@ -74,9 +74,7 @@ pub fn is_agar(color: TestColor) -> Bool { color.r < color.b and 28 < color.b < 
 pub fn is_wall(color: TestColor) -> Bool { 140 < color.r <= color.g <= color.b < color.r + 30 }
 
 // A pixel that two colors share can be gray, so this goes by brightness.
-pub fn is_yeast(color: TestColor) -> Bool {
-  max(color.r, max(color.g, color.b)) > 120 and not is_wall(color)
-}
+pub fn is_yeast(color: TestColor) -> Bool { brightness(color) > 120 and not is_wall(color) }
 
 pub fn is_rich_food(color: TestColor) -> Bool { color.r > color.g > color.b and 70 < color.r < 170 }
 pub fn is_white(color: TestColor) -> Bool { min(color.r, min(color.g, color.b)) > 190 }
@@ -90,3 +88,5 @@ pub fn place_of(tab: BrowserTab, tag: Str) -> (F64, F64) {
     (pin.y + 1.0 - box.y - box.height / 2.0) / scale,
   )
 }
+
+pub fn brightness(color: TestColor) -> Int { max(color.r, max(color.g, color.b)) }

@@ -69,9 +69,5 @@ pub fn edge_of(plate: Dish) -> List<CellId> {
 pub fn heirs_of(plate: Dish, edge: [CellId]) -> List<Int> {
   var heirs = List.filled(plate.tree.cells.size, 0)
   for id in edge { heirs[id] = 1 }
-  for id in reverse 0..heirs.size {
-    if heirs[id] > 0 and plate.tree.cells[id].parent is some(parent) { heirs[parent] += heirs[id] }
-  }
-
-  heirs
+  plate.tree.add_up_lines(heirs)
 }

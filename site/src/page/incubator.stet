@@ -4,9 +4,9 @@ import ../lab/culture
 import ./bench
 
 table Speed | label: Str | hours_per_second: F64 {
-  slow | "¼×" | 0.25
-  usual | "1×" | 1.0
-  fast | "4×" | 4.0
+  slow      | "¼×"       | 0.25
+  usual     | "1×"       | 1.0
+  fast      | "4×"       | 4.0
 }
 
 var speed = Speed.usual
@@ -43,6 +43,12 @@ pub view Controls() {
         <button aria-pressed={choice == @speed} on.click={@speed = choice}>{choice.label}</button>
       }
     </div>
-    <button class.primary={bench.is_over} data-tip="Repeat this dish with new luck" on.click={bench.run_again()}>"Run again"</button>
+    <button
+      class.primary={bench.is_over}
+      data-tip="Repeat this dish with new luck"
+      on.click={bench.run_again()}
+    >
+      "Run again"
+    </button>
   </div>
 }

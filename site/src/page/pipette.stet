@@ -8,7 +8,9 @@ import ./bench
 pub var contents = Mix.even()
 pub var mutating = Mutagen {}
 
-pub fn load(experiment: Experiment) { (@contents, @mutating) = (experiment.mix(), experiment.mutagen()) }
+pub fn load(experiment: Experiment) {
+  (@contents, @mutating) = (experiment.mix(), experiment.mutagen())
+}
 
 fn keep_only(kept: Int) {
   for place, edit portion in @contents.portions {
@@ -21,11 +23,34 @@ pub view Pipette() {
     <div class="portion"><h2>"Pipette"</h2><small>"Parts"</small><small>"Growth rate"</small></div>
     for place, portion in @contents.portions {
       name = portion.dye.label
-      <div class="portion" class.unused={portion.parts == 0} style.color={palette.color_of(portion.dye)}>
-        <button class="plain" aria-label="Only {name}" data-tip="Use only this color" on.click={keep_only(place)}>{name}</button>
-        <input type="range" aria-label="{name} parts" min="0" max={mix.most_parts} value={edit @contents.portions[place].parts}/>
+      <div
+        class="portion"
+        class.unused={portion.parts == 0}
+        style.color={palette.color_of(portion.dye)}
+      >
+        <button
+          class="plain"
+          aria-label="Only {name}"
+          data-tip="Use only this color"
+          on.click={keep_only(place)}
+        >
+          {name}
+        </button>
+        <input
+          type="range"
+          aria-label="{name} parts"
+          min="0"
+          max={mix.most_parts}
+          value={edit @contents.portions[place].parts}
+        />
         <span>"{portion.parts}"</span>
-        <input type="range" aria-label="{name} growth rate" min="70" max="130" value={edit @contents.portions[place].rate}/>
+        <input
+          type="range"
+          aria-label="{name} growth rate"
+          min="70"
+          max="130"
+          value={edit @contents.portions[place].rate}
+        />
         <span>"{portion.rate}%"</span>
       </div>
     }
@@ -38,7 +63,12 @@ pub view Mutations() {
     <h2>"Mutations"</h2>
     <div class="segmented" role="group" aria-label="Mutations">
       for frequency in Frequency.all {
-        <button aria-pressed={frequency == @mutating.frequency} on.click={@mutating.frequency = frequency}>{frequency.label}</button>
+        <button
+          aria-pressed={frequency == @mutating.frequency}
+          on.click={@mutating.frequency = frequency}
+        >
+          {frequency.label}
+        </button>
       }
     </div>
     <label>

@@ -47,10 +47,18 @@ pub view EarlierRuns() {
   <section class="runs">
     <h2>"Earlier runs"</h2>
     for place, outcome in notebook.earlier_runs key place {
-      <div class="run" role="img" aria-label={words.shares(outcome)} data-tip={words.shares(outcome)}>
+      <div
+        class="run"
+        role="img"
+        aria-label={words.shares(outcome)}
+        data-tip={words.shares(outcome)}
+      >
         <div>
           for dye in Dye.all {
-            <span style.width="{outcome.edge.percent(dye)}%" style.background-color={palette.color_of(dye)}></span>
+            <span
+              style.width="{outcome.edge.percent(dye)}%"
+              style.background-color={palette.color_of(dye)}
+            ></span>
           }
         </div>
         <small>"{words.hour_of(outcome.clock)} h"</small>

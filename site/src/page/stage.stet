@@ -38,7 +38,7 @@ task paint {
     _ = await Window.next_frame()
     graphics.resize_to_display(canvas)
     hand.resize(F64(canvas.client_width), F64(canvas.client_height))
-    artist.catch_up(bench.current)
+    artist.catch_up(bench.current, tracer.shows_survivors)
     inks = threads.of_trace(tracer.traced, tracer.progress) + hand.preview().map(outline)
     artist.draw(canvas, hand.frame.camera(), inks)
   }

@@ -10,6 +10,8 @@ import ./words
 var touched: List<CellId> = []
 pub var traced = Trace {}
 
+pub var shows_survivors = false
+
 // The lines are drawn backward through time as this goes from 0 to 1.
 pub var progress: F32 = 0
 
@@ -44,6 +46,10 @@ pub view Kinship() {
       </p>
     }
     <p class="story" role="status">{words.kinship(@traced)}</p>
+    <label data-tip="Light only the ancestors of the edge">
+      <input type="checkbox" role="switch" checked={edit @shows_survivors}/>
+      "Show all surviving lines"
+    </label>
   </section>
 }
 

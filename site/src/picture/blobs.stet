@@ -18,11 +18,10 @@ pub data Blob {
   color: Rgb = black,
   size: F32 = 0,
   born: F32 = 0,
-  grain: F32 = 0,
 }
 
 // Each cell is nudged off its site and given a size of its own, which hides the lattice.
-pub fn Blob.of(cell: Cell, mother: Cell?, grain: F32) -> Blob {
+pub fn Blob.of(cell: Cell, mother: Cell?) -> Blob {
   at = plane.position(cell.site)
   nudge = direction(random(cell.site * 2) * tau)
   away = if mother is some(known) { at - plane.position(known.site) } else { Vec2.zero() }
@@ -30,10 +29,9 @@ pub fn Blob.of(cell: Cell, mother: Cell?, grain: F32) -> Blob {
     center: at + nudge * 0.11,
     heading: (away + nudge * 0.5).normalize_or_zero(),
     color: palette.light_of(cell.strain.dye, cell.strain.shade),
-    size: 0.54 + random(cell.site * 2 + 1) * 0.1,
+    size: 0.5 + random(cell.site * 2 + 1) * 0.1,
     born: F32(cell.born) / culture.ticks_per_hour
       - (if mother is none { budding_hours } else { 0 }),
-    grain,
   }
 }
 
@@ -54,5 +52,5 @@ pub fn Blob.shade(self, within: Vec2, detail: F32) -> Rgb {
   vacuole = smoothstep(0.36, 0.24, (within + @heading * 0.25).length())
   glint = smoothstep(0.3, 0, (within - toward_lamp * 0.5).length())
   light = 0.2 + dome * 0.95 + within.dot(toward_lamp) * 0.2 - vacuole * 0.22
-  (@color * mix(1, light, detail) + glint * detail * 0.25) * (0.2 + @size * 1.4 + @grain * 0.16)
+  (@color * mix(1, light, detail) + glint * detail * 0.25) * (0.45 + @size)
 }

@@ -1,35 +1,35 @@
 // The cells, as they're kept on the GPU. A cell never changes, so each is sent only once.
 import gpu
 import graphics { Grid }
-import shading { Rgba, Vec2, black, mix, random, round, smoothstep, vec2 }
+import shading { Rgba, Vec2, black, mix, round, smoothstep, vec2 }
 import ../lab/plane
 import ../rules/lattice { site_count, width }
 import ../rules/pedigree { Cell }
 import ./blobs { Blob }
 
-// `places` says where in `blobs` each site's cell is. The first blob is an empty one, for the sites
-// that have no cell. `grains` has an item for each cell that has been sent.
-pub type Colony { blobs: gpu.Buffer<Blob>, places: Grid<u32>, grains: List<F32> = [] }
+// `places` says where in `blobs` and `veins` each site's cell is. Place 0 is for the sites
+// that have no cell.
+pub type Colony {
+  places: Grid<u32>,
+  blobs: gpu.Buffer<Blob>,
+  veins: gpu.Buffer<F32>,
+  cells_sent: Size = 0,
+}
 
 pub fn Colony.new() -> Colony {
   Colony {
-    blobs: gpu.Buffer.filled(site_count + 1, Blob {}),
     places: Grid.filled(width, width, u32(0)),
+    blobs: gpu.Buffer.filled(site_count + 1, Blob {}),
+    veins: gpu.Buffer.filled(site_count + 1, F32(0)),
   }
 }
 
 pub fn Colony.catch_up(edit self, cells: [Cell]) {
-  arrivals = cells[@grains.size..]
+  arrivals = cells[@cells_sent..]
   if arrivals.is_empty() { return }
-  first_place = @grains.size + 1
-  var new_blobs = List<Blob>()
-  for cell in arrivals {
-    grain = grain_of(cell, @grains)
-    @grains.push(grain)
-    new_blobs.push(Blob.of(cell, cell.parent.map(id => cells[id]), grain))
-  }
-
-  @blobs.write(first_place, new_blobs)
+  first_place = @cells_sent + 1
+  @cells_sent = cells.size
+  @blobs.write(first_place, arrivals.map(cell => Blob.of(cell, cell.parent.map(id => cells[id]))))
   sites = gpu.Buffer.of(arrivals.map(cell => u32(cell.site)))
   @places.cells.scatter(
     sites.size,
@@ -38,14 +38,14 @@ pub fn Colony.catch_up(edit self, cells: [Cell]) {
   )
 }
 
-// A cell's grain is nearly its mother's, so families show as ridges.
-fn grain_of(cell: Cell, grains: [F32]) -> F32 {
-  inherited = cell.parent.map(id => grains[id]) else 0
-  inherited * 0.985 + (random(cell.site + cell.born) - 0.5) * 0.45
-}
+pub fn Colony.set_veins(edit self, strengths: [F32]) { @veins.write(1, strengths) }
 
 pub fn Colony.blob_at(self, column: Int, row: Int) -> Blob {
   @blobs.items().get(Int(@places.at(column, row))) else Blob {}
+}
+
+pub fn Colony.vein_at(self, column: Int, row: Int) -> F32 {
+  @veins.items().get(Int(@places.at(column, row))) else 0
 }
 
 const neighborhood: [Vec2; 7] = [

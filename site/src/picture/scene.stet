@@ -14,14 +14,18 @@ const porcelain = rgb(0.46, 0.50, 0.57)
 const glass = rgb(0.50, 0.66, 0.85)
 const rim_width: F32 = 5
 
-pub fn color_at(cells: Colony, drawn: Maps, point: Vec2, pixel_size: F32, hour: F32) -> Rgb {
+// `pixel_size` is in cell widths. While it `shows_survivors`, the colony is dark but for its veins.
+pub data Shot { pixel_size: F32, hour: F32, shows_survivors: Bool }
+
+pub fn color_at(cells: Colony, drawn: Maps, point: Vec2, shot: Shot) -> Rgb {
+  pixel_size = shot.pixel_size
   beyond = point.length() - dish_radius - 0.7
   if beyond > pixel_size { return rim(point, pixel_size) }
 
-  yeast = cells.color_at(point, pixel_size, hour)
+  yeast = cells.color_at(point, pixel_size, shot.hour)
   wall = wall_at(drawn, point, pixel_size)
   agar_at(drawn, point)
-    .mix(light_colony(yeast.rgb(), drawn, point), yeast.a)
+    .mix(light_colony(yeast.rgb(), drawn, point, shot), yeast.a)
     .mix(wall.rgb(), wall.a)
     .mix(rim(point, pixel_size), smoothstep(-pixel_size, pixel_size, beyond))
 }
@@ -38,7 +42,13 @@ fn agar_at(drawn: Maps, point: Vec2) -> Rgb {
   jelly * (sheen + meniscus) + maps.read(drawn.glow, point).rgb() * 0.22
 }
 
-fn light_colony(color: Rgb, drawn: Maps, point: Vec2) -> Rgb {
+fn light_colony(color: Rgb, drawn: Maps, point: Vec2, shot: Shot) -> Rgb {
+  vein = maps.read(drawn.colors, point).a
+  if shot.shows_survivors {
+    return color * (0.035 + maps.read(drawn.glow, point).a * 0.45 + vein * vein * 2)
+      + vein.powi(4) * 0.2
+  }
+
   near = maps.read(drawn.relief, point + toward_lamp * 0.7)
   far = maps.read(drawn.relief, point - toward_lamp * 0.7)
   facing = (far.r - near.r) / 1.4
@@ -46,10 +56,11 @@ fn light_colony(color: Rgb, drawn: Maps, point: Vec2) -> Rgb {
 
   // Cells that were born on rich food are brighter, so it still shows where that was.
   plumpness = smoothstep(agar.plain, agar.rich - 1, (near.a + far.a) / 2)
-  gloss = saturate(facing * 1.3).powi(3) * 0.25
-  color * (0.66 + plumpness * 0.4 + max(facing, -0.5) * 0.6 + freshness * 0.9)
-    + gloss
-    + freshness.powi(2) * 0.16
+  light = 0.52 + plumpness * 0.2 + max(facing, -0.5) * 0.5 + freshness * 1.15 + vein * 0.8
+  gloss = saturate(facing * 1.3).powi(3) * 0.2 + freshness.powi(3) * 0.22 + vein * vein * 0.04
+
+  // Shadows deepen a color as well as darken it, which keeps gold from turning to mud.
+  (color * (color * 0.6 + 0.5)).mix(color, saturate(light * 2 - 1)) * light + gloss
 }
 
 // A wall has a beveled edge that reflects the colony, and casts a shadow away from the lamp.

@@ -99,3 +99,12 @@ pub fn Pedigree.common_ancestor(self, a: CellId, b: CellId) -> CellId? {
 
   left
 }
+
+// Given a number for each cell, adds to it those of all the cell's descendants.
+pub fn Pedigree.add_up_lines(self, take counts: List<Int>) -> List<Int> {
+  for id, cell in reverse @cells {
+    if cell.parent is some(parent) { counts[parent] += counts[id] }
+  }
+
+  counts
+}

@@ -38,3 +38,5 @@ test "the common ancestor is the first cell that's on both lines" (picks: [u8; 4
   shared = tree.line(left).first_where(id => tree.line(right).has(id))
   expect tree.common_ancestor(left, right) == shared
 }
+
+expect two_families().add_up_lines(List.filled(9, 1)) == [7, 2, 6, 2, 3, 1, 1, 2, 1]
