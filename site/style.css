@@ -56,6 +56,7 @@ h2 { margin: 0; font-size: 0.7rem; font-weight: 600; letter-spacing: 0.09em; tex
 
 .touched b { display: inline-block; width: 1.5em; border-radius: 50%; text-align: center; color: #0a0e16; background: white; }
 .story, .shares p { color: #c3cddd; }
+#microscope { display: block; width: 100%; min-width: 0; height: 11rem; border-radius: 0.45rem; }
 
 /* The dish */
 .stage { position: relative; min-width: 0; min-height: 0; overflow: hidden; }

@@ -2,6 +2,7 @@
 import widgets/tooltips
 import ./page/incubator { Controls }
 import ./page/lessons { Lessons }
+import ./page/microscope { Microscope }
 import ./page/pipette { Mutations, Pipette }
 import ./page/results { EarlierRuns, Figures, Shares }
 import ./page/stage { Stage }
@@ -25,8 +26,9 @@ view Page() {
       <Controls/>
       <Figures/>
       <Shares/>
-      <Kinship/>
       <EarlierRuns/>
+      <Kinship/>
+      <Microscope/>
     </div>
     <tooltips.Tooltips/>
   </main>

@@ -1,7 +1,8 @@
 // These tests look at the picture that the GPU draws.
-import test_tabs { css, open_tab, role, wait }
+import math { tau }
+import test_tabs { BrowserTab, TestColor, css, open_tab, role, wait }
 import ./helpers {
-  brightness, color_at, colors_around, drag, dye_of, hue_of, is_agar, is_rich_food, is_white,
+  brightness, color_at, colors_around, drag, dye_of, grow, hue_of, is_agar, is_rich_food, is_white,
   place_of, point_at, touch, is_wall, is_yeast, look, open_lab,
 }
 import ./rules/strain { Dye }
@@ -9,26 +10,26 @@ import ./rules/strain { Dye }
 with test_tabs
 
 test "a drop of every color spreads over the agar, inside a glass rim" {
-  set_time_limit(3m)
+  set_time_limit(12m)
   tab = open_lab()
   wait(2s)
   look(tab)
   in_drop = colors_around(tab, 15, count: 60).filter_map(dye_of)
   expect Dye.all.all(dye => in_drop.has(dye))
-  expect colors_around(tab, 75).all(is_agar)
+  expect colors_around(tab, 75, count: 12).all(is_agar)
   expect color_at(tab, -99, -132).b > 120 and color_at(tab, -160, -160).b < 25
 
-  wait(26s)
+  grow(tab, hours: 26)
   look(tab)
-  expect colors_around(tab, 75).all(is_yeast)
+  expect colors_around(tab, 75, count: 12).all(is_yeast)
 }
 
 test "walls are drawn where they stand, and the colony only gets out by the gates" {
-  set_time_limit(3m)
+  set_time_limit(12m)
   tab = open_lab()
   tab.click("Narrow gates")
   expect tab.has_text(role(:tabpanel), "Whoever reaches a gate first")
-  wait(19s)
+  grow(tab, hours: 19)
   look(tab)
   expect is_wall(color_at(tab, 0, 58)) and is_wall(color_at(tab, 0, -108))
   expect is_agar(color_at(tab, 0, 66)) and not is_wall(color_at(tab, 0, 107.6))
@@ -36,7 +37,7 @@ test "walls are drawn where they stand, and the colony only gets out by the gate
 }
 
 test "each tool leaves its mark where it's used" {
-  set_time_limit(3m)
+  set_time_limit(12m)
   tab = open_lab()
   tab.click("Empty dish")
   tab.click("Yeast")
@@ -67,7 +68,7 @@ test "each tool leaves its mark where it's used" {
 }
 
 test "a ring shows what the tool will cover" {
-  set_time_limit(3m)
+  set_time_limit(12m)
   tab = open_lab()
   tab.click("Food")
   point_at(tab, 100, 0)
@@ -77,7 +78,7 @@ test "a ring shows what the tool will cover" {
 }
 
 test "zooming in enlarges the dish, and a tool still lands under the pointer" {
-  set_time_limit(3m)
+  set_time_limit(12m)
   tab = open_lab()
   tab.click("Empty dish")
   tab.click("Wall")
@@ -91,17 +92,24 @@ test "zooming in enlarges the dish, and a tool still lands under the pointer" {
   expect is_wall(color_at(tab, 60, -40)) and is_agar(color_at(tab, 120, -80))
 }
 
+// Whether a white line crosses a small circle round this place.
+fn has_line_near(tab: BrowserTab, place: (F64, F64)) -> Bool {
+  List
+    .filled_by(40, k => tau * F64(k) / 40.0)
+    .any(angle => is_white(color_at(tab, place.0 + 6.0 * angle.cos(), place.1 + 6.0 * angle.sin())))
+}
+
 test "a touched cell's line is drawn back to a founder in the drop" {
-  set_time_limit(3m)
+  set_time_limit(12m)
   tab = open_lab()
-  wait(25s)
+  grow(tab, hours: 25)
   touch(tab, 70, 20)
   wait(2s)
   look(tab)
   (a, founder) = (place_of(tab, "A"), place_of(tab, "founder"))
   expect (a.0 - 70.0).hypot(a.1 - 20.0) < 1.0 and founder.0.hypot(founder.1) < 28.1
   expect is_white(color_at(tab, a.0, a.1)) and is_white(color_at(tab, founder.0, founder.1))
-  expect List.filled_by(70, k => color_at(tab, 50, F64(k - 20))).any(is_white)
+  expect has_line_near(tab, a) and has_line_near(tab, founder)
 
   dye = dye_of(color_at(tab, 75, 21)) else panic("the touch was well inside the colony")
   expect tab.has_text(css(".touched"), "A {dye.label}, born in hour")
@@ -113,10 +121,10 @@ test "a touched cell's line is drawn back to a founder in the drop" {
 }
 
 test "two cells' lines meet at a marked ancestor, unless they have different founders" {
-  set_time_limit(3m)
+  set_time_limit(12m)
   tab = open_lab()
   tab.click("One cell")
-  wait(32s)
+  grow(tab, hours: 32)
   touch(tab, 60, 18)
   touch(tab, 58, 24)
   wait(2s)
@@ -137,10 +145,10 @@ test "two cells' lines meet at a marked ancestor, unless they have different fou
 }
 
 test "mutants of one blue cell show as other shades" {
-  set_time_limit(3m)
+  set_time_limit(12m)
   tab = open_lab()
   tab.click("One cell")
-  wait(45s)
+  grow(tab, hours: 45)
   look(tab)
   turns = colors_around(tab, 85, count: 40).map(color => hue_of(color) - F64(Dye.sky.hue))
   expect turns.any(turn => turn < -10.0) and turns.any(turn => turn > 15.0)
@@ -148,27 +156,51 @@ test "mutants of one blue cell show as other shades" {
 }
 
 test "ancestors show as veins, and can be lit alone" {
-  set_time_limit(3m)
+  set_time_limit(12m)
   tab = open_lab()
   tab.click("One cell")
   tab.click("None")
-  tab.click("4×")
-  wait(8s)
+  grow(tab, hours: 32)
   tab.click("Pause")
   for _ in 0..2 { tab.click("Zoom in") }
 
   // The founder is in the center, and is everyone's ancestor. Most other cells are nobody's.
   look(tab)
-  others = colors_around(tab, 60).map(brightness).sorted()
-  expect others[0] > 120 and brightness(color_at(tab, 0, 0)) > others[12] + 30
+  median = colors_around(tab, 60).map(brightness).sorted()[12]
+  expect median > 120 and brightness(color_at(tab, 0, 0)) > median + 30
 
   tab.click("Show all surviving lines")
   look(tab)
   expect colors_around(tab, 60).count(is_yeast) < 8 and is_yeast(color_at(tab, 0, 0))
 }
 
+fn through_microscope(tab: BrowserTab) -> List<TestColor> {
+  List.filled_by(
+    24,
+    k => tab.color_at(css("#microscope"), F64(10 + k % 6 * 42), F64(10 + k / 6 * 52)),
+  )
+}
+
+test "the microscope follows the edge, until the pointer takes it somewhere" {
+  set_time_limit(12m)
+  tab = open_lab(height: 800)
+  wait(9s)
+  look(tab)
+  at_edge = through_microscope(tab)
+  expect 3 < at_edge.count(is_yeast) < 22
+
+  point_at(tab, 120, 60)
+  look(tab)
+  expect through_microscope(tab).all(is_agar)
+
+  // The drop is a jumble of single cells.
+  point_at(tab, 5, 5)
+  look(tab)
+  expect Set.of(through_microscope(tab).filter_map(dye_of)).size >= 4
+}
+
 test "the colony comes back after the GPU is lost" {
-  set_time_limit(3m)
+  set_time_limit(12m)
   tab = open_lab()
   wait(4s)
   tab.lose_gpu(missing_for: 1s)

@@ -21,6 +21,12 @@ pub fn look(tab: BrowserTab) {
   tab.set_gpu_drawing(false)
 }
 
+pub fn grow(tab: BrowserTab, hours: Int = 1) {
+  tab.click("4×")
+  wait(250ms * hours)
+  tab.click("1×")
+}
+
 // The canvas shows 346 cell widths along its shorter side.
 pub fn pixel_of(tab: BrowserTab, x: F64, y: F64) -> (F64, F64) {
   box = tab.bounding_box(css("#dish"))

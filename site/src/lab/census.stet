@@ -3,6 +3,7 @@ import ../rules/dish { Dish }
 import ../rules/lattice
 import ../rules/pedigree { CellId }
 import ../rules/strain { Dye }
+import ./culture
 
 // The number of cells of each dye, in the order of `Dye.all`.
 pub data Tally { counts: List<Int> = List.filled(Dye.all.size, 0) }
@@ -24,6 +25,7 @@ pub data Census {
   edge: Tally = Tally {},
   mean_rate: F64 = 0.0,
   is_growing: Bool = false,
+  has_buds: Bool = false,
 }
 
 pub fn Census.of(plate: Dish) -> Census {
@@ -45,11 +47,16 @@ pub fn Census.of(plate: Dish) -> Census {
     food_left: plate.agar.left(),
     edge,
     mean_rate: F64(at_edge.sum(id => cells[id].strain.rate)) / F64(max(at_edge.size, 1)),
+    has_buds: cells.last() is some(youngest)
+      and plate.clock - youngest.born < culture.ticks_per_hour,
     is_growing: plate.frontier.any(
       site => plate.ground[site] is :open and plate.agar.food[site] > 0
     ),
   }
 }
+
+// A run is over once nothing can grow, and the last bud has had an hour to swell.
+pub fn Census.is_over(self) -> Bool { not @is_growing and not @has_buds }
 
 // The cells that face open agar. Those that have reached the rim count too, or else the fastest
 // strain would seem to die out as it arrived. Those that ran into a wall don't.

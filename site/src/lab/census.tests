@@ -28,3 +28,11 @@ test "heirs add up toward the founder" {
 }
 
 test "an empty dish has no shares" { expect Census.of(Dish()).edge.percent(:coral) == 0.0 }
+
+test "a run ends an hour after its last birth" {
+  var plate = forked_dish()
+  for _ in 0..59 { plate.tick() }
+  expect not Census.of(plate).is_over()
+  plate.tick()
+  expect Census.of(plate).is_over()
+}

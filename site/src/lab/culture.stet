@@ -12,10 +12,10 @@ pub const ticks_per_hour = 60
 // is. So a colony's speed doesn't depend on what else is growing in the dish.
 const tickets_per_hour = 16
 
-// `terrain_version` goes up when the walls or the food change, other than by being eaten.
+// `edits` goes up whenever the dish is changed by hand.
 pub type Culture {
   pub readonly dish: Dish,
-  pub readonly terrain_version: Int = 0,
+  pub readonly edits: Int = 0,
   luck: Rng,
   unspent: Int = 0,
 }
@@ -24,12 +24,12 @@ pub fn Culture.new(seed: Int) -> Culture { Culture { dish: Dish(), luck: random.
 
 pub fn Culture.feed(edit self, sites: [Site], amount: Food) {
   for site in sites { @dish.set_food(site, amount) }
-  @terrain_version += 1
+  @edits += 1
 }
 
 pub fn Culture.set_walls(edit self, sites: [Site], is_wall: Bool) {
   for site in sites { @dish.set_wall(site, is_wall) }
-  @terrain_version += 1
+  @edits += 1
 }
 
 // Each site gets a founder with the chance `density`, and each founder is drawn from the mix.
@@ -40,6 +40,8 @@ pub fn Culture.inoculate(edit self, sites: [Site], pipette: Mix, density: F64) {
     place = pipette.owner_of(@luck.below(pipette.total())) else panic("every part has an owner")
     @dish.add_founder(site, pipette.portions[place].strain())
   }
+
+  @edits += 1
 }
 
 pub fn Culture.tick(edit self, mutating: Mutagen) {

@@ -51,16 +51,8 @@ pub fn add(mark: Mark) {
   notebook.record(@current.dish)
 }
 
-// A run is over once nothing can grow, and the last bud has had an hour to swell.
-pub live is_over = not notebook.latest.is_growing and not has_young_cells()
-
-fn has_young_cells() -> Bool {
-  youngest = @current.dish.tree.cells.last() else return false
-  @current.dish.clock - youngest.born < culture.ticks_per_hour
-}
-
 pub fn tick() {
-  if @is_over { return }
+  if notebook.latest.is_over() { return }
   @current.tick(pipette.mutating)
   if @current.dish.clock % ticks_per_count == 0 { notebook.record(@current.dish) }
 }

@@ -25,7 +25,8 @@ pub fn pick_up(chosen: Tool) {
 }
 
 pub fn resize(width: F64, height: F64) {
-  @frame = Framing { ..@frame, width: max(width, 1.0), height: max(height, 1.0) }
+  resized = Framing { ..@frame, width: max(width, 1.0), height: max(height, 1.0) }
+  if resized != @frame { @frame = resized }
 }
 
 pub fn zoom_by(scale: F64) { @frame.zoom_by(scale) }

@@ -2,6 +2,7 @@
 import icons { Icon }
 import ../lab/culture
 import ./bench
+import ./notebook
 
 table Speed | label: Str | hours_per_second: F64 {
   slow      | "¼×"       | 0.25
@@ -44,7 +45,7 @@ pub view Controls() {
       }
     </div>
     <button
-      class.primary={bench.is_over}
+      class.primary={notebook.latest.is_over()}
       data-tip="Repeat this dish with new luck"
       on.click={bench.run_again()}
     >

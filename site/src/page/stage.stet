@@ -11,6 +11,7 @@ import ../picture/threads
 import ./bench
 import ./framing
 import ./hand
+import ./microscope
 import ./tracer
 
 var screen: HTMLCanvasElement? = none
@@ -34,14 +35,25 @@ task paint {
   restart on bench.dish_number
 
   var artist = Painter()
+  var last_frame: F64? = none
   loop {
-    _ = await Window.next_frame()
-    graphics.resize_to_display(canvas)
-    hand.resize(F64(canvas.client_width), F64(canvas.client_height))
+    now = await Window.next_frame()
+    microscope.follow(F32((now - (last_frame else now)) / 1000.0))
+    last_frame = now
     artist.catch_up(bench.current, tracer.shows_survivors)
-    inks = threads.of_trace(tracer.traced, tracer.progress) + hand.preview().map(outline)
-    artist.draw(canvas, hand.frame.camera(), inks)
+    draw(artist, canvas)
   }
+}
+
+fn draw(artist: Painter, canvas: HTMLCanvasElement) {
+  lines = threads.of_trace(tracer.traced, tracer.progress)
+  graphics.resize_to_display(canvas)
+  hand.resize(F64(canvas.client_width), F64(canvas.client_height))
+  artist.draw(canvas, hand.frame.camera(), lines + hand.preview().map(outline))
+
+  close_up = microscope.screen else return
+  graphics.resize_to_display(close_up)
+  artist.draw(close_up, microscope.camera(close_up), lines)
 }
 
 fn outline(stroke: Stroke) -> Ink {

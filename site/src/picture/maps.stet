@@ -1,5 +1,5 @@
 // Small pictures with a pixel for each site. They're blurred to make slopes, shadows and glows.
-import graphics { Frame, Texture }
+import graphics { Texture }
 import shading { Rgba, Vec2, direction, exp, log2, rgba, smoothstep, sqrt, transparent, vec2 }
 import ../lab/plane
 import ../rules/lattice { width }
@@ -9,22 +9,26 @@ import ./terrain { Terrain }
 // `colors` has the cells' colors, with the strength of their veins in its alpha, and `glow` is a
 // wide blur of it. In `relief`, red is the colony's height, green is how lately it grew, blue is 1
 // on a wall, and alpha is the food.
-pub data Maps { colors: Texture, glow: Texture, relief: Texture }
+pub data Maps { colors: Texture, glow: Texture, sharp_relief: Texture, relief: Texture }
 
-pub fn Maps.draw(edit frame: Frame, cells: Colony, ground: Terrain, hour: F32) -> Maps {
-  colors = frame.render_to_texture(width, width, transparent, (edit pass) => {
+pub fn Maps.new() -> Maps { Maps { colors: blank(), glow: blank(), sharp_relief: blank(), relief: blank() } }
+
+fn blank() -> Texture { graphics.create_writable_texture(width, width) }
+
+pub fn Maps.redraw(self, cells: Colony, ground: Terrain, hour: F32) {
+  @colors.redraw(none, (edit pass) => {
     pass.fill_with_alpha(:replace, pixel => color_at(cells, pixel.column(), pixel.row(), hour))
   })
 
-  relief = frame.render_to_texture(width, width, transparent, (edit pass) => {
+  @sharp_relief.redraw(none, (edit pass) => {
     pass.fill_with_alpha(:replace, pixel => {
       (column, row) = (pixel.column(), pixel.row())
-      relief_at(cells, column, row, hour)
-        + rgba(0, 0, ground.wall_at(column, row), ground.food_at(column, row))
+      relief_at(cells, column, row, hour) + rgba(0, 0, ground.wall_at(column, row), ground.food_at(column, row))
     })
   })
 
-  Maps { colors, glow: blur(edit frame, colors, 7), relief: blur(edit frame, relief, 2) }
+  blur(@colors, @glow, 7)
+  blur(@sharp_relief, @relief, 2)
 }
 
 fn color_at(cells: Colony, column: Int, row: Int, hour: F32) -> Rgba {
@@ -46,8 +50,8 @@ const blur_samples = 16
 // Turning by this much each time spreads samples evenly over a disk.
 const golden_angle: F32 = 2.39996
 
-fn blur(edit frame: Frame, map: Texture, radius: F32) -> Texture {
-  frame.render_to_texture(width, width, transparent, (edit pass) => {
+fn blur(map: Texture, blurred: Texture, radius: F32) {
+  blurred.redraw(none, (edit pass) => {
     pass.fill_with_alpha(:replace, pixel => {
       point = plane.from_grid(vec2(pixel.x, pixel.y) - 0.5)
       var sum = transparent

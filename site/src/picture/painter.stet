@@ -14,7 +14,8 @@ import ./veins
 pub type Painter {
   cells: Colony,
   ground: Terrain,
-  terrain_version: Int = 0,
+  drawn: Maps,
+  edits: Int = 0,
   hour: F32 = 0,
   veins_due: F32 = 0,
   shows_survivors: Bool = false,
@@ -23,15 +24,15 @@ pub type Painter {
 // Veins change slowly, and working them out takes a pass over every cell.
 const hours_between_veins: F32 = 0.25
 
-pub fn Painter.new() -> Painter { Painter { cells: Colony(), ground: Terrain() } }
+pub fn Painter.new() -> Painter { Painter { cells: Colony(), ground: Terrain(), drawn: Maps() } }
 
 pub fn Painter.catch_up(edit self, source: Culture, shows_survivors: Bool) {
   plate = source.dish
   @hour = F32(plate.clock) / culture.ticks_per_hour
   @cells.catch_up(plate.tree.cells)
-  if @terrain_version != source.terrain_version {
+  if @edits != source.edits {
     @ground.copy_from(plate)
-    @terrain_version = source.terrain_version
+    (@edits, @veins_due) = (source.edits, @hour)
   }
 
   if @hour >= @veins_due or shows_survivors != @shows_survivors {
@@ -40,11 +41,12 @@ pub fn Painter.catch_up(edit self, source: Culture, shows_survivors: Bool) {
     )
     (@veins_due, @shows_survivors) = (@hour + hours_between_veins, shows_survivors)
   }
+
+  @drawn.redraw(@cells, @ground, @hour)
 }
 
 pub fn Painter.draw(self, canvas: HTMLCanvasElement, camera: Camera2d, inks: [Ink]) {
-  var frame = Frame.new(canvas)
-  drawn = Maps.draw(edit frame, @cells, @ground, @hour)
+  frame = Frame.new(canvas)
   shot = Shot {
     pixel_size: camera.size.y / F32(frame.height),
     hour: @hour,
@@ -53,7 +55,7 @@ pub fn Painter.draw(self, canvas: HTMLCanvasElement, camera: Camera2d, inks: [In
 
   frame.render_to_screen(scene.bench, (edit pass) => {
     pass.camera = camera
-    pass.fill(pixel => scene.color_at(@cells, drawn, pixel.position_2d(), shot))
+    pass.fill(pixel => scene.color_at(@cells, @drawn, pixel.position_2d(), shot))
     ink.draw(edit pass, inks, camera.size.y / F32(max(canvas.client_height, 1)))
   })
 }
