@@ -1,6 +1,6 @@
 // The ready-made dishes, each of which shows one idea.
 import math { tau }
-import shading { Vec2, direction, random, sqrt }
+import shading { Vec2, direction, random, sqrt, vec2 }
 import ../rules/lattice
 import ../rules/mix { Mix, Portion }
 import ../rules/strain { Dye }
@@ -14,6 +14,7 @@ pub table Experiment | title: Str {
   gates              | "Narrow gates"
   obstacles          | "Obstacles"
   feast              | "Rich food"
+  lane               | "A straight race"
   mutants            | "One cell"
   empty              | "Empty dish"
 }
@@ -25,6 +26,7 @@ pub fn Experiment.lesson(self) -> Str {
     :gates => "Whoever reaches a gate first founds everything behind it. A color can vanish here without being any worse."
     :obstacles => "Families that run into a pillar end there. Those that graze its sides inherit all the ground behind it."
     :feast => "Every color grows twice as fast on rich food. These bulges look like an advantage, but they go to whoever was nearest."
+    :lane => "In a lane the edge can't get longer, so no wedge is ever safe. Luck alone keeps squeezing families out, all the way to the end."
     :mutants => "Everything here descends from one cell. Each mutation starts a new shade. Most are buried at once, and a few faster ones flare out."
     :empty => "Mix the pipette, dab some yeast, and add walls, gates and food of your own."
   }
@@ -52,6 +54,7 @@ pub fn Experiment.layout(self, pipette: Mix) -> List<Mark> {
       [poured, drop] + gated_ring(58, gates: 6, turn: 0) + gated_ring(108, gates: 3, turn: tau / 4)
     :obstacles => [poured, drop] + pillars()
     :feast => [poured, drop] + spiral_roads()
+    :lane => [poured] + lane(pipette)
     :mutants => [poured, :lone_cell(lattice.center, pipette)]
     :empty => [poured]
   }
@@ -74,6 +77,17 @@ fn pillars() -> List<Mark> {
     at = direction(F32(k) * 2.39996) * (27.5 * sqrt(F32(k) + 4))
     Mark.wall(Stroke.dot(at, 7 + random(k) * 9))
   })
+}
+
+// A streak of yeast lies along the closed end of a lane, whose sides run to the rim.
+fn lane(pipette: Mix) -> List<Mark> {
+  (left, right) = (vec2(-88, 118), vec2(88, 118))
+  [
+    :wall(Stroke { from: left, to: right, radius: wall_radius }),
+    :wall(Stroke { from: left, to: vec2(left.x, -plane.dish_radius), radius: wall_radius }),
+    :wall(Stroke { from: right, to: vec2(right.x, -plane.dish_radius), radius: wall_radius }),
+    :drop(Stroke { from: left + vec2(6, -6), to: right + vec2(-6, -6), radius: 5 }, pipette),
+  ]
 }
 
 fn spiral_roads() -> List<Mark> {

@@ -51,3 +51,9 @@ test "on the rich roads, the colony reaches the rim early" {
   expect ring_of(run(:feast, 1, 42), 158).size > 0
   expect ring_of(run(:luck, 1, 42), 158).is_empty()
 }
+
+test "a lane leaves far fewer families than the open dish, and nothing gets out of it" {
+  grown = run(:lane, each(0..3), 125)
+  expect 1 <= families(grown, 158) <= 5
+  expect grown.dish.tree.cells.all(cell => plane.position(cell.site).x.abs() < 88)
+}
