@@ -7,10 +7,11 @@ import ./page/pipette { Mutations, Pipette }
 import ./page/results { EarlierRuns, Figures, Shares }
 import ./page/stage { Stage }
 import ./page/toolbox { Toolbox }
+import ./page/tour
 import ./page/tracer { Kinship }
 
 view Page() {
-  <main class="lab dark">
+  <main class="lab dark" on.pointerdown={tour.end()} on.wheel={tour.end()} on.keydown={tour.end()}>
     <div class="panel setup">
       <hgroup>
         <h1>"Drift at the Frontier"</h1>

@@ -12,6 +12,7 @@ with test_tabs
 test "a drop of every color spreads over the agar, inside a glass rim" {
   set_time_limit(12m)
   tab = open_lab()
+  tab.click("Run again")
   wait(2s)
   look(tab)
   in_drop = colors_around(tab, 15, count: 60).filter_map(dye_of)
@@ -102,7 +103,7 @@ fn has_line_near(tab: BrowserTab, place: (F64, F64)) -> Bool {
 test "a touched cell's line is drawn back to a founder in the drop" {
   set_time_limit(12m)
   tab = open_lab()
-  grow(tab, hours: 25)
+  grow(tab, hours: 7)
   touch(tab, 70, 20)
   wait(2s)
   look(tab)
@@ -184,7 +185,7 @@ fn through_microscope(tab: BrowserTab) -> List<TestColor> {
 test "the microscope follows the edge, until the pointer takes it somewhere" {
   set_time_limit(12m)
   tab = open_lab(height: 800)
-  wait(9s)
+  wait(12s)
   look(tab)
   at_edge = through_microscope(tab)
   expect 3 < at_edge.count(is_yeast) < 22

@@ -1,5 +1,5 @@
 // These tests read the page's words and figures, which need no GPU.
-import test_tabs { BrowserTab, css, open_blank_tab, wait }
+import test_tabs { BrowserTab, becomes_true, css, open_blank_tab, role, wait }
 
 with test_tabs
 
@@ -94,4 +94,25 @@ test "running again keeps the last result, and has different luck" {
   expect tab.count(css(".run")) == 2
   tab.click("Pure luck")
   expect tab.count(css(".run")) == 0
+}
+
+test "left alone, the page shows the survivors and moves on" {
+  set_time_limit(5m)
+  tab = open_panels()
+  expect figure(tab, "#hour") == 18
+  expect becomes_true(60s, () => tab.is_checked("Show all surviving lines"))
+  expect figure(tab, "#cells") == 92_845
+  wait(8s)
+  expect tab.has_text(role(:tabpanel), "Gold starts rare")
+  expect not tab.is_checked("Show all surviving lines")
+}
+
+test "once it's been touched, a full dish stays, and its clock stops" {
+  set_time_limit(5m)
+  tab = open_panels()
+  tab.click("4×")
+  wait(15s)
+  hour = figure(tab, "#hour")
+  wait(15s)
+  expect figure(tab, "#cells") == 92_845 and figure(tab, "#hour") == hour
 }

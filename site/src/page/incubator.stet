@@ -16,7 +16,6 @@ var is_paused = false
 pub fn toggle_pause() { @is_paused = not @is_paused }
 
 task grow {
-  bench.choose(:luck)
   var last_frame = await Window.next_frame(), ticks_due = 0.5
   loop {
     now = await Window.next_frame()

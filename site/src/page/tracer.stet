@@ -23,6 +23,8 @@ pub fn touch(point: Vec2, reach: F32) {
   unroll()
 }
 
+pub fn show_survivors(is_shown: Bool) { @shows_survivors = is_shown }
+
 pub fn clear() { (@touched, @traced) = ([], Trace {}) }
 
 action unroll() {

@@ -1,0 +1,38 @@
+// Until someone touches the page, it runs through the experiments by itself.
+import ../lab/culture
+import ../lab/experiments { Experiment }
+import ./bench
+import ./notebook
+import ./tracer
+
+var is_touring = true
+
+// The first dish has been growing for a while, so that there are wedges to see at once.
+const head_start_hours = 18
+
+pub fn end() { @is_touring = false }
+
+task open {
+  bench.choose(:luck)
+  for _ in 0..head_start_hours * culture.ticks_per_hour { bench.tick() }
+}
+
+task move_on {
+  run while @is_touring and notebook.latest.cells > 0
+
+  loop {
+    await until notebook.latest.is_over()
+    await sleep(3s)
+    tracer.show_survivors(true)
+    await sleep(7s)
+    tracer.show_survivors(false)
+    bench.choose(after(bench.experiment))
+  }
+}
+
+// The empty dish is last, and has nothing to watch.
+fn after(experiment: Experiment) -> Experiment {
+  Experiment.all[(Int(experiment) + 1) % Int(Experiment.empty)]
+}
+
+expect after(:luck) == :advantage and after(:mutants) == :luck
