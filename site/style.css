@@ -29,10 +29,13 @@ h2 { margin: 0; font-size: 0.7rem; font-weight: 600; letter-spacing: 0.09em; tex
 .panel .pipette { gap: 0.3rem; }
 .pipette > button { margin-top: 0.4rem; }
 .portion { display: grid; grid-template-columns: 3.4rem 1fr 1.3rem 1fr 2.3rem; gap: 0.35rem; align-items: center; font-size: 0.8rem; }
-.portion small { grid-column: span 2; }
+.portion small { grid-column: span 2; padding-left: 0.5rem; font-size: 0.75rem; color: #8b99b0; }
 .portion button { color: inherit; font-weight: 600; text-align: left; }
 .portion span { color: #c3cddd; font-variant-numeric: tabular-nums; }
-.portion input { width: 100%; min-width: 0; height: 1.2rem; margin: 0; color: inherit; accent-color: currentColor; }
+.portion input { width: 100%; min-width: 0; height: 1.2rem; margin: 0; appearance: none; color: inherit; background: linear-gradient(#334057 0 0) center / 100% 2px no-repeat; }
+.portion input::-webkit-slider-runnable-track { height: 0.85rem; background: none; }
+.portion input::-webkit-slider-thumb { appearance: none; width: 0.85rem; height: 0.85rem; margin: 0; border: 0; border-radius: 50%; background: currentColor; box-shadow: none; }
+.portion input::-moz-range-thumb { width: 0.85rem; height: 0.85rem; border: 0; background: currentColor; }
 .portion.unused { opacity: 0.5; }
 
 .mutations .segmented { width: 100%; }
@@ -68,3 +71,24 @@ h2 { margin: 0; font-size: 0.7rem; font-weight: 600; letter-spacing: 0.09em; tex
 .tag span { position: absolute; translate: -50% calc(-100% - 8px); padding: 0 0.5em; border-radius: 1em; font-size: 0.75rem; font-weight: 600; white-space: nowrap; color: #0a0e16; background: white; box-shadow: 0 1px 6px #000a; }
 .tag.meeting span { translate: 13px -50%; background: #fff3cb; }
 .tag.founder span { translate: -50% 10px; font-weight: 400; color: white; background: #0a0e16d0; }
+
+@media (max-height: 820px) {
+  .panel { gap: 0.75rem; padding-block: 0.75rem; }
+  .panel section { gap: 0.4rem; }
+  .panel .pipette { gap: 0; }
+  .lessons [role=tab] { height: auto; min-height: 0; padding-block: 0.2rem; }
+  .chart { height: 5rem; }
+  #microscope { height: 9rem; }
+}
+
+/* On a narrow screen, the panels' sections line up in one column under the dish. */
+@media (max-width: 960px) {
+  .lab { display: flex; flex-direction: column; gap: 1rem; height: auto; padding: 1rem; }
+  .panel { display: contents; }
+  .panel > * { order: 5; }
+  .panel > hgroup { order: 0; }
+  .stage { order: 1; height: min(100vw, 75dvh); margin-inline: -1rem; }
+  .panel > .toolbox { order: 2; }
+  .panel > .controls { order: 3; }
+  .panel > .kinship { order: 4; }
+}

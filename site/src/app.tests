@@ -57,9 +57,12 @@ test "each tool leaves its mark where it's used" {
   look(tab)
   expect is_yeast(color_at(tab, -90, 60)) and is_wall(color_at(tab, 95, 60))
   expect is_wall(color_at(tab, -30, -50)) and is_agar(color_at(tab, 30, -50))
-  expect is_rich_food(color_at(tab, -30, -100)) and is_agar(color_at(tab, 30, -100))
   expect is_wall(color_at(tab, 0, 100)) and is_wall(color_at(tab, 70, 100))
   expect is_agar(color_at(tab, 20.5, 100))
+
+  // A pixel of rich food may be a grain of sugar, so this tries several.
+  expect [-50.0, -30.0, -10.0, 10.0].count(x => is_rich_food(color_at(tab, x, -100))) >= 2
+  expect is_agar(color_at(tab, 30, -100))
 
   // They're all there in the next run too.
   tab.click("Run again")
@@ -184,7 +187,7 @@ fn through_microscope(tab: BrowserTab) -> List<TestColor> {
 
 test "the microscope follows the edge, until the pointer takes it somewhere" {
   set_time_limit(12m)
-  tab = open_lab(height: 800)
+  tab = open_lab(height: 840)
   wait(12s)
   look(tab)
   at_edge = through_microscope(tab)
@@ -198,6 +201,24 @@ test "the microscope follows the edge, until the pointer takes it somewhere" {
   point_at(tab, 5, 5)
   look(tab)
   expect Set.of(through_microscope(tab).filter_map(dye_of)).size >= 4
+}
+
+test "on a phone, the dish fills the width, and a pinch zooms without building" {
+  set_time_limit(12m)
+  tab = open_lab(width: 390, height: 800)
+  expect tab.bounding_box(css("#dish")).width == 390.0
+    and not tab.overflows_horizontally(css("html"))
+
+  tab.click("Wall")
+  tab.finger_down(css("#dish"), 85, 195)
+  tab.finger_down(css("#dish"), 305, 195, finger: 2)
+  tab.finger_move(css("#dish"), 10, 195)
+  tab.finger_move(css("#dish"), 380, 195, finger: 2)
+  tab.finger_up()
+  tab.finger_up(finger: 2)
+  look(tab)
+  expect is_yeast(color_at(tab, 0, 100))
+  expect is_agar(color_at(tab, -160, 0)) and is_agar(color_at(tab, 160, 0))
 }
 
 test "the colony comes back after the GPU is lost" {

@@ -8,6 +8,7 @@ import ./rules/strain { Dye }
 pub fn open_lab(width: Int = 1100, height: Int = 640) -> BrowserTab {
   tab = open_blank_tab()
   tab.add_gpu()
+  if width < height { tab.add_touch_screen() }
   tab.resize(width, height)
   tab.set_frame_rate(4)
   tab.set_gpu_drawing(false)
@@ -77,12 +78,12 @@ pub fn dye_of(color: TestColor) -> Dye? {
 }
 
 pub fn is_agar(color: TestColor) -> Bool { color.r < color.b and 28 < color.b < 75 }
-pub fn is_wall(color: TestColor) -> Bool { 140 < color.r <= color.g <= color.b < color.r + 30 }
+pub fn is_wall(color: TestColor) -> Bool { 115 < color.r <= color.g <= color.b < color.r + 30 }
 
 // A pixel that two colors share can be gray, so this goes by brightness.
 pub fn is_yeast(color: TestColor) -> Bool { brightness(color) > 120 and not is_wall(color) }
 
-pub fn is_rich_food(color: TestColor) -> Bool { color.r > color.g > color.b and 70 < color.r < 170 }
+pub fn is_rich_food(color: TestColor) -> Bool { color.g > color.r + 30 and 70 < color.g < 110 }
 pub fn is_white(color: TestColor) -> Bool { min(color.r, min(color.g, color.b)) > 190 }
 
 // The place in the dish that a tag is pinned to.

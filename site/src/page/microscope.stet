@@ -36,6 +36,11 @@ pub fn camera(canvas: HTMLCanvasElement) -> Camera2d {
 pub view Microscope() {
   <section>
     <h2>"Microscope"</h2>
-    <canvas id="microscope" role="img" aria-label="Single cells, close up" on.mount={@screen = element}></canvas>
+    <canvas
+      id="microscope"
+      role="img"
+      aria-label="Single cells, close up"
+      on.mount={@screen = element}
+    ></canvas>
   </section>
 }

@@ -1,6 +1,6 @@
 // Small pictures with a pixel for each site. They're blurred to make slopes, shadows and glows.
 import graphics { Texture }
-import shading { Rgba, Vec2, direction, exp, log2, rgba, smoothstep, sqrt, transparent, vec2 }
+import shading { Rgba, Vec2, direction, exp, rgba, sqrt, transparent, vec2 }
 import ../lab/plane
 import ../rules/lattice { width }
 import ./colony { Colony }
@@ -9,9 +9,23 @@ import ./terrain { Terrain }
 // `colors` has the cells' colors, with the strength of their veins in its alpha, and `glow` is a
 // wide blur of it. In `relief`, red is the colony's height, green is how lately it grew, blue is 1
 // on a wall, and alpha is the food.
-pub data Maps { colors: Texture, glow: Texture, sharp_relief: Texture, relief: Texture }
+pub data Maps {
+  colors: Texture,
+  glow: Texture,
+  sharp_relief: Texture,
+  relief: Texture,
+  soft_relief: Texture,
+}
 
-pub fn Maps.new() -> Maps { Maps { colors: blank(), glow: blank(), sharp_relief: blank(), relief: blank() } }
+pub fn Maps.new() -> Maps {
+  Maps {
+    colors: blank(),
+    glow: blank(),
+    sharp_relief: blank(),
+    relief: blank(),
+    soft_relief: blank(),
+  }
+}
 
 fn blank() -> Texture { graphics.create_writable_texture(width, width) }
 
@@ -23,12 +37,14 @@ pub fn Maps.redraw(self, cells: Colony, ground: Terrain, hour: F32) {
   @sharp_relief.redraw(none, (edit pass) => {
     pass.fill_with_alpha(:replace, pixel => {
       (column, row) = (pixel.column(), pixel.row())
-      relief_at(cells, column, row, hour) + rgba(0, 0, ground.wall_at(column, row), ground.food_at(column, row))
+      relief_at(cells, column, row, hour)
+        + rgba(0, 0, ground.wall_at(column, row), ground.food_at(column, row))
     })
   })
 
   blur(@colors, @glow, 7)
   blur(@sharp_relief, @relief, 2)
+  blur(@relief, @soft_relief, 7)
 }
 
 fn color_at(cells: Colony, column: Int, row: Int, hour: F32) -> Rgba {

@@ -5,6 +5,7 @@ import graphics { Frame }
 import shading { Camera2d }
 import ../lab/culture { Culture }
 import ./colony { Colony }
+import ./glassware
 import ./ink { Ink }
 import ./maps { Maps }
 import ./scene { Shot }
@@ -24,7 +25,9 @@ pub type Painter {
 // Veins change slowly, and working them out takes a pass over every cell.
 const hours_between_veins: F32 = 0.25
 
-pub fn Painter.new() -> Painter { Painter { cells: Colony(), ground: Terrain(), drawn: Maps() } }
+pub fn Painter.new() -> Painter {
+  Painter { cells: Colony(), ground: Terrain(), drawn: Maps() }
+}
 
 pub fn Painter.catch_up(edit self, source: Culture, shows_survivors: Bool) {
   plate = source.dish
@@ -53,7 +56,7 @@ pub fn Painter.draw(self, canvas: HTMLCanvasElement, camera: Camera2d, inks: [In
     shows_survivors: @shows_survivors,
   }
 
-  frame.render_to_screen(scene.bench, (edit pass) => {
+  frame.render_to_screen(glassware.bench, (edit pass) => {
     pass.camera = camera
     pass.fill(pixel => scene.color_at(@cells, @drawn, pixel.position_2d(), shot))
     ink.draw(edit pass, inks, camera.size.y / F32(max(canvas.client_height, 1)))
