@@ -1,6 +1,8 @@
 // Drift at the Frontier: yeast spreads across a dish, by luck and by advantage.
+import widgets/toasts
 import widgets/tooltips
 import ./page/incubator { Controls }
+import ./page/keys
 import ./page/lessons { Lessons }
 import ./page/microscope { Microscope }
 import ./page/pipette { Mutations, Pipette }
@@ -11,7 +13,15 @@ import ./page/tour
 import ./page/tracer { Kinship }
 
 view Page() {
-  <main class="lab dark" on.pointerdown={tour.end()} on.wheel={tour.end()} on.keydown={tour.end()}>
+  <main
+    class="lab dark"
+    on.pointerdown={tour.end()}
+    on.wheel={tour.end()}
+    on.keydown={
+      tour.end()
+      keys.press(event)
+    }
+  >
     <div class="panel setup">
       <hgroup>
         <h1>"Drift at the Frontier"</h1>
@@ -31,6 +41,7 @@ view Page() {
       <Kinship/>
       <Microscope/>
     </div>
+    <toasts.ToastList/>
     <tooltips.Tooltips/>
   </main>
 }

@@ -71,7 +71,7 @@ test "each tool leaves its mark where it's used" {
   expect is_yeast(color_at(tab, -90, 60)) and is_wall(color_at(tab, 95, 60))
 }
 
-test "a ring shows what the tool will cover" {
+test "a ring shows what the tool will cover, and a tap on the colony is explained" {
   set_time_limit(12m)
   tab = open_lab()
   tab.click("Food")
@@ -79,6 +79,9 @@ test "a ring shows what the tool will cover" {
   look(tab)
   expect [108.5, 109.0, 109.5].any(x => is_white(color_at(tab, x, 0)))
   expect is_agar(color_at(tab, 100, 0))
+
+  touch(tab, 0, 0)
+  expect tab.has_text(css(".toast"), "There's no bare agar there.")
 }
 
 test "zooming in enlarges the dish, and a tool still lands under the pointer" {

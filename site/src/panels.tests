@@ -116,3 +116,16 @@ test "once it's been touched, a full dish stays, and its clock stops" {
   wait(15s)
   expect figure(tab, "#cells") == 92_845 and figure(tab, "#hour") == hour
 }
+
+test "keys pick a tool, pause and run again" {
+  tab = open_panels()
+  for key in ["3", "p", "r"] { tab.press(key) }
+  wait(2s)
+  expect tab.attribute("Wall", "aria-pressed") == "true"
+  expect figure(tab, "#hour") == 0 and tab.count(css(".run")) == 1
+}
+
+test "no run of clicks makes the page panic" {
+  set_time_limit(5m)
+  expect open_panels().run_random_steps(40) succeeds
+}

@@ -19,7 +19,7 @@ pub data Stroke { from: Vec2, to: Vec2, radius: F32 }
 
 pub fn Stroke.dot(at: Vec2, radius: F32) -> Stroke { Stroke { from: at, to: at, radius } }
 
-fn Stroke.sites(self) -> List<Site> { plane.sites_along(@from, @to, @radius) }
+pub fn Stroke.sites(self) -> List<Site> { plane.sites_along(@from, @to, @radius) }
 
 // A gate is a wall with a gap in its middle. A wipe leaves plain agar.
 pub type Mark =

@@ -1,5 +1,6 @@
 // What each tool leaves in the dish.
 import shading { Vec2, vec2 }
+import ../rules/dish { Dish }
 import ../rules/mix { Mix }
 import ./marks { Mark, Stroke, wall_radius }
 
@@ -34,6 +35,21 @@ pub fn Tool.mark(self, from: Vec2, to: Vec2, pipette: Mix) -> Mark? {
     :gate => :gate(stroke)
     :food => :food(stroke)
     :wipe => :wipe(stroke)
+  }
+}
+
+// Why a tap here would do nothing, or none if it would work.
+pub fn Tool.refusal(self, at: Vec2, plate: Dish, pipette: Mix) -> Text? {
+  if self is :yeast and pipette.total() == 0 {
+    return "The pipette is empty. Give a color some parts."
+  }
+
+  under = @stroke(at, at).sites().map(site => plate.ground[site])
+  has_room = under.has(:open) or (self is not :yeast and under.has(:wall))
+  if has_room {
+    none
+  } else {
+    "There's no bare agar there. Work ahead of the edge, or run again."
   }
 }
 

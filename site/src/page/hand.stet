@@ -2,6 +2,7 @@
 // other buttons and the wheel move the view.
 import shading { Vec2 }
 import extra/gestures { Motion }
+import widgets/toasts
 import ../lab/marks { Stroke }
 import ../lab/tools { Tool }
 import ./bench
@@ -30,6 +31,7 @@ pub fn resize(width: F64, height: F64) {
 }
 
 pub fn zoom_by(scale: F64) { @frame.zoom_by(scale) }
+pub fn show_all() { @frame.zoom_by(0.0) }
 
 pub fn press(event: PointerEvent) {
   @pointers.press(event)
@@ -59,7 +61,7 @@ fn drag(motion: Motion) {
 
 pub fn lift(event: PointerEvent) {
   at = @frame.point_at(event.x, event.y)
-  if @pointers.lift(event) and not @is_steering { use_tool(at, at) }
+  if @pointers.lift(event) and not @is_steering { tap(at) }
   if @gate_start.take() is some(from) { use_tool(from, at) }
 }
 
@@ -75,11 +77,19 @@ pub fn turn_wheel(event: PointerEvent) {
   @frame.follow(gestures.wheel(event, always_zooms: true))
 }
 
-fn use_tool(from: Vec2, to: Vec2) {
-  match @tool.mark(from, to, pipette.contents) {
-    some(mark) => bench.add(mark)
-    none => tracer.touch(to, F32(1.0 + 3.0 / @frame.zoom.scale))
+fn tap(at: Vec2) {
+  if @tool is :trace {
+    // Cells are tiny from far away, so a touch needn't be exact.
+    tracer.touch(at, F32(1.0 + 3.0 / @frame.zoom.scale))
+  } else if @tool.refusal(at, bench.current.dish, pipette.contents) is some(reason) {
+    toasts.show(reason)
+  } else {
+    use_tool(at, at)
   }
+}
+
+fn use_tool(from: Vec2, to: Vec2) {
+  if @tool.mark(from, to, pipette.contents) is some(mark) { bench.add(mark) }
 }
 
 // What the tool would cover if it were used now.

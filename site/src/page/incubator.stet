@@ -35,7 +35,13 @@ pub view Controls() {
   live verb = if @is_paused { "Play" } else { "Pause" }
 
   <div class="controls">
-    <button class="icon" aria-label={@verb} data-tip={@verb} on.click={toggle_pause()}>
+    <button
+      class="icon"
+      aria-label={@verb}
+      data-tip={@verb}
+      data-tip-keys="P"
+      on.click={toggle_pause()}
+    >
       <Icon name={if @is_paused { icons.play } else { icons.pause }}/>
     </button>
     <div class="segmented" role="group" aria-label="Speed">
@@ -46,6 +52,7 @@ pub view Controls() {
     <button
       class.primary={notebook.latest.is_over()}
       data-tip="Repeat this dish with new luck"
+      data-tip-keys="R"
       on.click={bench.run_again()}
     >
       "Run again"

@@ -2,6 +2,7 @@
 import widgets/tabs
 import ../lab/experiments { Experiment }
 import ./bench
+import ./hand
 
 pub view Lessons() {
   <section class="lessons">
@@ -10,7 +11,10 @@ pub view Lessons() {
       aria-label="Experiments"
       items={Experiment.all}
       selected={bench.experiment}
-      on.select={bench.choose(value)}
+      on.select={
+        bench.choose(value)
+        hand.show_all()
+      }
     >
       view label(experiment) { {experiment.title} }
     </tabs.Tabs>

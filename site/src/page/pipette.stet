@@ -54,7 +54,13 @@ pub view Pipette() {
         <span>"{portion.rate}%"</span>
       </div>
     }
-    <button class="small" on.click={bench.start_over()}>"Start over with this mix"</button>
+    <button
+      class="small"
+      data-tip="The pipette only changes new drops"
+      on.click={bench.start_over()}
+    >
+      "Start over with this mix"
+    </button>
   </section>
 }
 

@@ -2,6 +2,7 @@
 import icons { Icon }
 import ../lab/tools { Tool }
 import ./hand
+import ./keys
 
 table icon_of(tool: Tool) -> icons.Drawing {
   :trace => icons.git_fork
@@ -17,7 +18,12 @@ pub view Toolbox() {
     <h2>"Tools"</h2>
     <div role="group" aria-label="Tools">
       for tool in Tool.all {
-        <button aria-pressed={tool == hand.tool} on.click={hand.pick_up(tool)}>
+        <button
+          aria-pressed={tool == hand.tool}
+          data-tip={tool.label}
+          data-tip-keys={keys.key_for(tool)}
+          on.click={hand.pick_up(tool)}
+        >
           <Icon name={icon_of(tool)}/>
           {tool.label}
         </button>
