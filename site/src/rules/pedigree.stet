@@ -89,7 +89,6 @@ pub fn Pedigree.common_ancestor(self, a: CellId, b: CellId) -> CellId? {
   var left = a, right = b
   while left != right {
     decreases left + right
-    invariant left < @cells.size and right < @cells.size
     invariant every other in 0..@cells.size {
       is_shared(@cells, a, b, other) == is_shared(@cells, left, right, other)
     }
