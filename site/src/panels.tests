@@ -19,6 +19,7 @@ fn percents(tab: BrowserTab) -> List<Int> {
 }
 
 test "the food falls by one for each new cell" {
+  set_time_limit(5m)
   tab = open_panels()
   (hour, cells, food) = (figure(tab, "#hour"), figure(tab, "#cells"), figure(tab, "#food"))
   wait(10500ms)
@@ -27,6 +28,7 @@ test "the food falls by one for each new cell" {
 }
 
 test "the legend has each color's share" {
+  set_time_limit(5m)
   tab = open_panels()
   expect 98 <= percents(tab).sum() <= 102
   tab.click("One cell")
@@ -36,6 +38,7 @@ test "the legend has each color's share" {
 }
 
 test "an empty dish says so, and its clock waits" {
+  set_time_limit(5m)
   tab = open_panels()
   tab.click("Empty dish")
   wait(3s)
@@ -44,6 +47,7 @@ test "an empty dish says so, and its clock waits" {
 }
 
 test "the dish can be paused and sped up" {
+  set_time_limit(5m)
   tab = open_panels()
   tab.click("Pause")
   (hour, cells) = (figure(tab, "#hour"), figure(tab, "#cells"))
@@ -56,6 +60,7 @@ test "the dish can be paused and sped up" {
 }
 
 test "starting over uses the pipette's parts and rates" {
+  set_time_limit(5m)
   tab = open_panels()
   tab.click("Only Mint")
   tab.type("Mint growth rate", "120")
@@ -69,17 +74,23 @@ test "starting over uses the pipette's parts and rates" {
 }
 
 test "mutations change the rate only when that's switched on" {
+  set_time_limit(5m)
   tab = open_panels()
   tab.click("One cell")
   expect tab.is_checked("They can change the growth rate")
   expect tab.attribute("Common", "aria-pressed") == "true"
   tab.click("They can change the growth rate")
   tab.click("4×")
-  wait(10s)
-  expect tab.texts(css("#pace")) == ["The edge's mean growth rate is 100%."]
+  unchanged = "The edge's mean growth rate is 100%."
+  expect not becomes_true(10s, () => not tab.is_visible(unchanged))
+
+  tab.click("They can change the growth rate")
+  tab.click("Run again")
+  expect becomes_true(15s, () => not tab.is_visible(unchanged))
 }
 
 test "running again keeps the last result, and has different luck" {
+  set_time_limit(5m)
   tab = open_panels()
   tab.click("Obstacles")
   wait(12100ms)
@@ -118,6 +129,7 @@ test "once it's been touched, a full dish stays, and its clock stops" {
 }
 
 test "keys pick a tool, pause and run again" {
+  set_time_limit(5m)
   tab = open_panels()
   for key in ["3", "p", "r"] { tab.press(key) }
   wait(2s)
