@@ -140,7 +140,7 @@ test "two cells' lines meet at a marked ancestor, unless they have different fou
   spot = color_at(tab, x, y)
   expect 8.0 < x.hypot(y) < 62.0 and is_white(spot) and spot.b < spot.r - 30
   expect tab.has_text(css(".story"), "most recent common ancestor was born")
-  expect tab.count(css(".founder")) == 1
+  expect tab.count(css(".founder")) == 1 and has_line_near(tab, place_of(tab, "founder"))
 
   tab.click("Pure luck")
   expect tab.count(css(".tag")) == 0
@@ -179,6 +179,24 @@ test "ancestors show as veins, and can be lit alone" {
   tab.click("Show all surviving lines")
   look(tab)
   expect colors_around(tab, 60).count(is_yeast) < 8 and is_yeast(color_at(tab, 0, 0))
+}
+
+test "the founder of a cell at the rim is lit as a survivor, and the drop's middle isn't" {
+  set_time_limit(12m)
+  tab = open_lab()
+  grow(tab, hours: 45)
+  founders = [(161.0, 0.0), (-161.0, 0.0)].map(((x, y)) => {
+    touch(tab, x, y)
+    wait(2s)
+    founder = place_of(tab, "founder")
+    tab.press("escape")
+    founder
+  })
+
+  tab.click("Show all surviving lines")
+  look(tab)
+  expect tab.count(css(".tag")) == 0 and not is_yeast(color_at(tab, 0, 0))
+  expect founders.all(((x, y)) => brightness(color_at(tab, x, y)) > 120)
 }
 
 fn through_microscope(tab: BrowserTab) -> List<TestColor> {
