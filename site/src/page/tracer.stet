@@ -64,9 +64,19 @@ pub view Tags(frame: Framing) {
       <Tag frame={frame} cell={cell} class="founder">"founder"</Tag>
     }
     if @traced.meeting is some(cell) {
-      <Tag frame={frame} cell={cell} class="meeting">"lines meet"</Tag>
+      <Tag frame={frame} cell={cell} class="meeting" class.beside={is_upright(@traced)}>
+        "lines meet"
+      </Tag>
     }
   }
+}
+
+// The meeting's tag goes beside lines that run up and down, so that it doesn't hide them.
+fn is_upright(lines: Trace) -> Bool {
+  from = lines.meeting else return false
+  to = lines.touched().first() else return false
+  course = (plane.position(to.site) - plane.position(from.site)).abs()
+  course.y >= course.x
 }
 
 view Tag(frame: Framing, cell: Cell, children: view(), ...div) {

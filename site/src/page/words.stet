@@ -39,7 +39,7 @@ pub fn kinship(traced: Trace) -> Text {
     [a, b, ..] => {
       meeting = traced.meeting
         else return "Their lines never meet in this dish. They go back to different founders."
-      "Their most recent common ancestor was {origin(meeting)}, {generations(a)} before A and {b.size - 1} before B."
+      "Their most recent common ancestor was {origin(meeting)}. That's {generations(a)} before A and {b.size - 1} before B."
     }
   }
 }

@@ -9,9 +9,9 @@ test "one cell's line is counted in generations" {
 
 test "two cells are told how far back their lines meet" {
   expect told([6, 5])
-    == "Their most recent common ancestor was born in hour 2, 2 generations before A and 1 before B."
+    == "Their most recent common ancestor was born in hour 2. That's 2 generations before A and 1 before B."
   expect told([2, 0])
-    == "Their most recent common ancestor was dabbed in hour 0, 1 generation before A and 0 before B."
+    == "Their most recent common ancestor was dabbed in hour 0. That's 1 generation before A and 0 before B."
   expect told([6, 1]).starts_with("Their lines never meet")
 }
 

@@ -8,7 +8,7 @@ import ./palette
 
 // The lamp is up and to the left of the dish.
 pub const toward_lamp = vec2(-0.6, -0.8)
-const budding_hours: F32 = 0.7
+const budding_hours: F32 = 0.4
 
 // A cell as the GPU knows it. `heading` points away from its mother, and `born` is in hours. An
 // empty site has a blob whose `size` is 0.
@@ -36,7 +36,7 @@ pub fn Blob.of(cell: Cell, mother: Cell?) -> Blob {
 }
 
 // A bud swells from its mother's side as this goes from 0 to 1.
-pub fn Blob.ripeness(self, hour: F32) -> F32 { smoothstep(0, budding_hours, hour - @born) }
+pub fn Blob.ripeness(self, hour: F32) -> F32 { sqrt(saturate((hour - @born) / budding_hours)) }
 
 // Where a point is in the cell, whose outline is 1 away from its middle.
 pub fn Blob.locate(self, point: Vec2, hour: F32, swelling: F32) -> Vec2 {
