@@ -72,6 +72,8 @@ h2 { margin: 0; font-size: 0.7rem; font-weight: 600; letter-spacing: 0.09em; tex
 .tag.meeting span { translate: -50% calc(-100% - 12px); background: #fff3cb; }
 .tag.meeting.beside span { translate: 13px -50%; }
 .tag.founder span { translate: -50% 10px; font-weight: 400; color: white; background: #0a0e16d0; }
+.tag.founder:has(+ .founder) span { translate: -100% 8px; }
+.tag.founder + .founder span { translate: 0 8px; }
 
 @media (max-height: 820px) {
   .panel { gap: 0.75rem; padding-block: 0.75rem; }

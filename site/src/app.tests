@@ -144,11 +144,13 @@ test "two cells' lines meet at a marked ancestor, unless they have different fou
 
   tab.click("Pure luck")
   expect tab.count(css(".tag")) == 0
-  touch(tab, 20, 0)
-  touch(tab, -20, 0)
+  touch(tab, 8, 0)
+  touch(tab, -8, 0)
   wait(2s)
   expect tab.has_text(css(".story"), "never meet")
   expect tab.count(css(".founder")) == 2 and tab.count(css(".meeting")) == 0
+  tags = tab.bounding_boxes(css(".founder span"))
+  expect not tags[0].overlaps(tags[1])
 }
 
 test "mutants of one blue cell show as other shades" {

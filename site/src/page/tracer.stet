@@ -60,7 +60,8 @@ pub view Tags(frame: Framing) {
     <Tag frame={frame} cell={cell}>{words.letters[place]}</Tag>
   }
   if @progress == 1 {
-    for place, cell in @traced.founders() key place {
+    from_the_left = @traced.founders().sorted_by(founder => plane.position(founder.site).x)
+    for place, cell in from_the_left key place {
       <Tag frame={frame} cell={cell} class="founder">"founder"</Tag>
     }
     if @traced.meeting is some(cell) {
