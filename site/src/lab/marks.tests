@@ -26,6 +26,15 @@ test "nothing gets past a wall" {
   expect founders_on_the_right(grown_from_the_left([:wall(divider)])) == 0
 }
 
+test "a drop across a wall lands on both sides, and leaves the wall whole" {
+  var run = Culture(5)
+  Mark.wall(divider).apply(edit run)
+  Mark.drop(Stroke.dot(Vec2.zero(), 8), Mix.even()).apply(edit run)
+  across = run.dish.tree.cells.map(cell => plane.position(cell.site).x)
+  expect across.any(x => x < 0) and across.any(x => x > 0)
+  expect divider.sites().all(site => run.dish.ground[site] is :wall | :glass)
+}
+
 test "a gate lets only a family or two through, even where there was a wall" {
   expect 1 <= founders_on_the_right(grown_from_the_left([:gate(divider)])) <= 2
   expect 1 <= founders_on_the_right(grown_from_the_left([:wall(divider), :gate(divider)])) <= 2

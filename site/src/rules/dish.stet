@@ -28,6 +28,33 @@ pub type Dish {
       if lattice.are_adjacent(cell.site, site) { @ground[site] is :cell(_) or @frontier.has(site) }
     }
   }
+  claim every site, here in @ground { (here is :glass) == not lattice.is_inside(site) }
+  // These hold for any method that's added later, too.
+  claim every method {
+    keeps_its_cells(old self, self) and fills_only_open_ground(old self, self)
+  }
+  claim every method except [set_wall] { keeps_its_walls(old self, self) }
+  claim every method except [set_food] { @agar.served == old @agar.served }
+  claim every method except [add_founder] { founder_count(self) == founder_count(old self) }
+
+// No cell ever dies, moves or changes, so an ancestry that has been traced stays true.
+pub spec fn keeps_its_cells(before: Dish, now: Dish) -> Bool {
+  before.tree.cells.size <= now.tree.cells.size
+    and every id, cell in before.tree.cells { now.tree.cells[id] == cell }
+}
+
+// No cell, whether it's born or dabbed, takes the place of a wall, the glass or another cell.
+spec fn fills_only_open_ground(before: Dish, now: Dish) -> Bool {
+  every site, here in now.ground {
+    if here is :cell(_) { before.ground[site] is :open or before.ground[site] == here }
+  }
+}
+
+pub spec fn keeps_its_walls(before: Dish, now: Dish) -> Bool {
+  every site, here in now.ground { (here is :wall) == (before.ground[site] is :wall) }
+}
+
+spec fn founder_count(dish: Dish) -> Int { dish.tree.cells.count(cell => cell.parent is none) }
 
 pub fn Dish.new() -> Dish {
   ground =
@@ -45,6 +72,11 @@ pub fn Dish.tick(edit self) { @clock += 1 }
 
 pub fn Dish.set_food(edit self, site: Site, amount: Food) {
   claim identical(@tree, old @tree)
+  claim if @ground[site] is :open | :wall {
+    @agar.food == (old @agar.food).with_item_at(site, amount)
+  } else {
+    identical(self, old self)
+  }
 
   if @ground[site] is :open | :wall { @agar.set(site, amount) }
 }
@@ -52,6 +84,11 @@ pub fn Dish.set_food(edit self, site: Site, amount: Food) {
 // A wall goes round any cell that's in its way.
 pub fn Dish.set_wall(edit self, site: Site, is_wall: Bool) {
   claim identical(@tree, old @tree) and identical(@agar, old @agar)
+  claim if (old @ground)[site] is :open | :wall {
+    @ground == (old @ground).with_item_at(site, if is_wall { :wall } else { :open })
+  } else {
+    identical(self, old self)
+  }
 
   if @ground[site] is :open | :wall {
     @ground[site] = if is_wall { :wall } else { :open }
@@ -62,6 +99,11 @@ pub fn Dish.set_wall(edit self, site: Site, is_wall: Bool) {
 pub fn Dish.add_founder(edit self, site: Site, kind: Strain) {
   claim identical(@agar, old @agar)
   claim every id, cell in old @tree.cells { @tree.cells.get(id) == cell }
+  claim if (old @ground)[site] is :open {
+    @tree.cells == old @tree.cells + [Cell { site, parent: none, strain: kind, born: @clock }]
+  } else {
+    identical(self, old self)
+  }
 
   if @ground[site] is not :open { return }
   settle(edit @ground, edit @frontier, site, @tree.cells.size)

@@ -55,6 +55,13 @@ test "nothing can be put on a cell or beyond the rim" {
   expect dish.tree.cells.size == 1 and dish.agar.served == 0
 }
 
+test "a founder can't be put on a wall" {
+  var dish = Dish()
+  dish.set_wall(middle, true)
+  dish.add_founder(middle, Strain { dye: :mint })
+  expect dish.ground[middle] == :wall and dish.tree.cells.is_empty()
+}
+
 test "the frontier is the ring of sites round the colony" {
   var dish = dish_with_founder(Strain { dye: :gold }, agar.plain)
   expect dish.frontier.size == 6
