@@ -61,14 +61,14 @@ pub fn Culture.grow_for(edit self, hours: Int, mutating: Mutagen = Mutagen {}) {
   for _ in 0..hours * ticks_per_hour { @tick(mutating) }
 }
 
-// Every site on the frontier, every side and every roll is equally likely. Random numbers are the
-// slow part of growth, so one number gives all three.
+// The ticket is that of one number, which is drawn from all of them and is never drawn again.
 fn Culture.draw_ticket(edit self) -> Ticket {
-  number = @luck.below(@dish.frontier.size * Side.all.size * dish.roll_count)
-  pair = number / dish.roll_count
-  Ticket {
-    site: @dish.frontier.key_at(pair / Side.all.size),
-    side: Side.all[pair % Side.all.size],
-    roll: number % dish.roll_count,
+  claim Rng.below.calls.size == 1
+  claim every Rng.below(_, count) returned number {
+    count == @dish.ticket_count() and 0 <= number < count and result == @dish.ticket(number)
   }
+
+  claim identical(self, Culture { ..old self, luck: @luck })
+
+  @dish.ticket(@luck.below(@dish.ticket_count()))
 }

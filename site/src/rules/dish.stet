@@ -118,6 +118,20 @@ pub type Roll = Int where 0 <= it < roll_count
 // Growth is a lottery. A ticket offers a site to the cell that's on one side of it.
 pub data Ticket { site: Site, side: Side, roll: Roll }
 
+pub fn Dish.ticket_count(self) -> Int { @frontier.size * Side.all.size * roll_count }
+
+// Random numbers are the slow part of growth, so one number gives a ticket's site, side and roll.
+pub fn Dish.ticket(self, number: Int) -> Ticket {
+  proved require 0 <= number < @ticket_count()
+
+  pair = number / roll_count
+  Ticket {
+    site: @frontier.key_at(pair / Side.all.size),
+    side: Side.all[pair % Side.all.size],
+    roll: number % roll_count,
+  }
+}
+
 // The cell that gets to divide, if any. The rolls that win are as many as its rate times the food
 // at the site, so nothing else about a cell can change its chances.
 pub fn Dish.winner(self, ticket: Ticket) -> CellId? {
@@ -172,6 +186,20 @@ fn settle(edit ground: List<Ground>, edit frontier: Set<Site>, site: Site, id: C
   for other in lattice.neighbors(site) {
     if ground[other] is not :cell(_) { frontier.add(other) }
   }
+}
+
+// Every ticket for a site on the frontier has exactly one number, so numbers that are drawn evenly
+// favor no site, side or roll.
+pub proof fn each_ticket_has_one_number(dish: Dish, ticket: Ticket) {
+  require dish.frontier.has(ticket.site)
+
+  claim any number in 0..dish.ticket_count() { dish.ticket(number) == ticket }
+  claim every number in 0..dish.ticket_count() {
+    every lower in 0..number { dish.ticket(lower) != dish.ticket(number) }
+  }
+
+  place = dish.frontier.position(ticket.site) else 0
+  prove dish.ticket((place * Side.all.size + Int(ticket.side)) * roll_count + ticket.roll) == ticket
 }
 
 // Two cells with the same rate win on just the same rolls, when they're offered the same food. They
