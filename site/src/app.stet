@@ -1,6 +1,7 @@
 // Drift at the Frontier: yeast spreads across a dish, by luck and by advantage.
 import widgets/toasts
 import widgets/tooltips
+import ./lab/culture { Culture }
 import ./page/incubator { Controls }
 import ./page/keys
 import ./page/lessons { Lessons }
@@ -11,6 +12,11 @@ import ./page/stage { Stage }
 import ./page/toolbox { Toolbox }
 import ./page/tour
 import ./page/tracer { Kinship }
+import ./rules/dish { Dish }
+
+// Whatever a handler does, a cell can only come from the lottery or from the pipette.
+claim never uses Dish.bud except [Culture.tick]
+claim never uses Dish.add_founder except [Culture.inoculate]
 
 view Page() {
   <main

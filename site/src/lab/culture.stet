@@ -19,6 +19,8 @@ pub type Culture {
   luck: Rng,
   unspent: Int = 0,
 }
+  // Less than one ticket is ever carried over to the next tick.
+  claim 0 <= @unspent < ticks_per_hour
 
 pub fn Culture.new(seed: Int) -> Culture { Culture { dish: Dish(), luck: random.new(seed) } }
 
@@ -44,17 +46,44 @@ pub fn Culture.inoculate(edit self, sites: [Site], pipette: Mix, density: F64) {
   @edits += 1
 }
 
+// In these claims, `then` is the culture as it was when a ticket was drawn.
 pub fn Culture.tick(edit self, mutating: Mutagen) {
+  claim @dish.clock == old @dish.clock + 1
+  claim never uses Dish.set_food
+  claim never uses Dish.set_wall
+
+  // Only the frontier's length decides how many tickets are drawn.
+  claim Culture.draw_ticket.calls.size * ticks_per_hour + @unspent
+    == old @unspent + old @dish.frontier.size * tickets_per_hour
+
+  // Each ticket that wins gives the next cell, whoever its mother is.
+  claim every Culture.draw_ticket(then) returned ticket {
+    if then.dish.winner(ticket) is some(mother) {
+      @dish.tree.cells.get(then.dish.tree.cells.size) is some(daughter)
+        and daughter.parent == mother
+        and daughter.site == ticket.site
+    }
+  }
+
+  // No cell comes in any other way.
+  claim never uses Dish.add_founder
+  claim before Dish.bud(plate, offered, _) {
+    last Culture.draw_ticket(then) returned ticket
+      and ticket == offered
+      and identical(then.dish, plate)
+  }
+
   @dish.tick()
-  @unspent += @dish.frontier.size * tickets_per_hour
-  for _ in 0..@unspent / ticks_per_hour {
+  due = @unspent + @dish.frontier.size * tickets_per_hour
+  @unspent = due % ticks_per_hour
+  for drawn in 0..due / ticks_per_hour {
+    invariant Culture.draw_ticket.calls.size == drawn
+
     ticket = @draw_ticket()
     if @dish.winner(ticket) is none { continue }
     mutation = mutating.draw(edit @luck)
     @dish.bud(ticket, mutation: mutation)
   }
-
-  @unspent %= ticks_per_hour
 }
 
 pub fn Culture.grow_for(edit self, hours: Int, mutating: Mutagen = Mutagen {}) {

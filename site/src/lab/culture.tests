@@ -1,13 +1,19 @@
 import shading { Vec2, direction, vec2 }
 import ../rules/mix { Portion }
-import ../rules/strain { Dye, Strain }
+import ../rules/strain { Dye, Mutation, Rate, Strain }
 import ./plane
 
-fn grown(seed: Int, pipette: Mix, hours: Int, food: Food = agar.plain) -> Culture {
+fn grown(
+  seed: Int,
+  pipette: Mix,
+  hours: Int,
+  food: Food = agar.plain,
+  mutating: Mutagen = Mutagen {},
+) -> Culture {
   var culture = Culture(seed)
   culture.feed(plane.sites_around(Vec2.zero(), F32(10 + hours * 8)), food)
   culture.inoculate(plane.sites_around(Vec2.zero(), 6), pipette, 1.0)
-  culture.grow_for(hours)
+  culture.grow_for(hours, mutating: mutating)
   culture
 }
 
@@ -31,6 +37,41 @@ test "the order of the colors changes nothing but the colors" {
   expect forward.size > 1000
   expect forward.map(cell => (cell.site, cell.parent, cell.born, Int(cell.strain.dye)))
     == backward.map(cell => (cell.site, cell.parent, cell.born, 4 - Int(cell.strain.dye)))
+}
+
+// Where, from whom and when each cell was born, if the two strains take turns to fill a drop.
+fn births_among(seed: Int, kinds: [Strain; 2]) -> List<(Site, Size?, Size)> {
+  var culture = Culture(seed)
+  culture.feed(plane.sites_around(Vec2.zero(), 50), agar.plain)
+  for k, site in plane.sites_around(Vec2.zero(), 6) { culture.dish.add_founder(site, kinds[k % 2]) }
+  culture.grow_for(5, mutating: Mutagen { frequency: :common })
+  culture.dish.tree.cells.map(cell => (cell.site, cell.parent, cell.born))
+}
+
+test "a neutral mutant has just the daughters that its mother would have had" (
+  seed: u32,
+  dye: Dye,
+  rate: Rate,
+) {
+  mother = Strain { dye, rate }
+  mutant = mother.passed_on(Mutation { turn: 20, lightness: 5, rate_change: 0 })
+  alone = births_among(seed, [mother, mother])
+  expect alone.size > 300 and births_among(seed, [mother, mutant]) == alone
+}
+
+// If mutants had worse chances, lines that carry mutations would be squeezed out more than others.
+test "neutral mutations pile up along the lines as often as they happen" {
+  set_time_limit(2m)
+  var carried = 0, generations = 0
+  for seed in 0..1000 {
+    tree = grown(seed, Mix.even(), 12, mutating: Mutagen { frequency: :common }).dish.tree
+    for id, cell in tree.cells {
+      carried += cell.strain.mutations
+      generations += tree.line(id).size - 1
+    }
+  }
+
+  expect 0.92 < F64(carried) / F64(generations) / 0.007 < 1.08
 }
 
 test "equal strains get equal shares over many dishes, though not in each one" {
