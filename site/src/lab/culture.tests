@@ -109,11 +109,19 @@ test "every site, side and roll is drawn as often as any other" {
   expect draws.size == 6 * 6 * 4 and draws.all((_, count) => 880 < count < 1120)
 }
 
+// One colony's reach differs by about 5% from side to side, by luck alone. Over 400 colonies that
+// falls to 0.25%, which is a sixth of what this allows.
 test "a colony spreads at the same speed every way" {
-  culture = grown(3, Mix.even(), 20)
-  reaches = List.filled_by(12, k => reach(culture, direction(F32(k) * 0.5236)))
+  set_time_limit(2m)
+  var reaches = List.filled(12, F32(0))
+  for seed in 0..400 {
+    culture = grown(seed, Mix.even(), 20)
+    for k, edit total in reaches { total += reach(culture, direction(F32(k) * 0.5236)) }
+  }
+
   mean = reaches.sum() / 12
-  expect reaches.all(distance => (distance / mean - 1).abs() < 0.1)
+  expect mean / 400 > 40
+  for distance in reaches { expect (distance / mean - 1).abs() < 0.015 }
 }
 
 test "rich food doubles a colony's speed, and without food it can't grow" {
