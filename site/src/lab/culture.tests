@@ -1,7 +1,9 @@
 import shading { Vec2, direction, vec2 }
 import ../rules/mix { Portion }
 import ../rules/strain { Dye, Mutation, Rate, Strain }
+import ./mutagen { Frequency }
 import ./plane
+import ./samples
 
 fn grown(
   seed: Int,
@@ -10,7 +12,7 @@ fn grown(
   food: Food = agar.plain,
   mutating: Mutagen = Mutagen {},
 ) -> Culture {
-  var culture = Culture(seed)
+  var culture = samples.seeded(seed)
   culture.feed(plane.sites_around(Vec2.zero(), F32(10 + hours * 8)), food)
   culture.inoculate(plane.sites_around(Vec2.zero(), 6), pipette, 1.0)
   culture.grow_for(hours, mutating: mutating)
@@ -31,9 +33,9 @@ fn reach(culture: Culture, toward: Vec2) -> F32 {
   farthest
 }
 
-test "the order of the colors changes nothing but the colors" {
-  forward = grown(7, Mix.even(), 5).dish.tree.cells
-  backward = grown(7, Mix { portions: Mix.even().portions.reversed() }, 5).dish.tree.cells
+test "the order of the colors changes nothing but the colors" (seed: u32) {
+  forward = grown(seed, Mix.even(), 7).dish.tree.cells
+  backward = grown(seed, Mix { portions: Mix.even().portions.reversed() }, 7).dish.tree.cells
   expect forward.size > 1000
   expect forward.map(cell => (cell.site, cell.parent, cell.born, Int(cell.strain.dye)))
     == backward.map(cell => (cell.site, cell.parent, cell.born, 4 - Int(cell.strain.dye)))
@@ -41,7 +43,7 @@ test "the order of the colors changes nothing but the colors" {
 
 // Where, from whom and when each cell was born, if the two strains take turns to fill a drop.
 fn births_among(seed: Int, kinds: [Strain; 2]) -> List<(Site, Size?, Size)> {
-  var culture = Culture(seed)
+  var culture = samples.seeded(seed)
   culture.feed(plane.sites_around(Vec2.zero(), 50), agar.plain)
   for k, site in plane.sites_around(Vec2.zero(), 6) { culture.dish.add_founder(site, kinds[k % 2]) }
   culture.grow_for(5, mutating: Mutagen { frequency: :common })
@@ -76,13 +78,13 @@ test "neutral mutations pile up along the lines as often as they happen" {
 
 test "equal strains get equal shares over many dishes, though not in each one" {
   set_time_limit(2m)
-  shares = List.filled_by(1000, seed => {
+  shares = List.filled_by(3000, seed => {
     culture = grown(seed, Mix.even(), 4)
     Dye.all.map(dye => share_of(culture, dye))
   })
 
   for dye in Dye.all {
-    expect 0.19 < shares.sum(run => run[Int(dye)]) / 1000.0 < 0.21
+    expect 0.19 < shares.sum(run => run[Int(dye)]) / 3000.0 < 0.21
     expect shares.any(run => run[Int(dye)] > 0.3) and shares.any(run => run[Int(dye)] < 0.1)
   }
 }
@@ -98,15 +100,15 @@ test "a faster strain beats the others, wherever it is in the list" {
 }
 
 test "every site, side and roll is drawn as often as any other" {
-  var culture = Culture(1)
+  var culture = samples.seeded(1)
   culture.inoculate([lattice.center], Mix.even(), 1.0)
   var draws = Map<(Site, Int, Int), Int>()
-  for _ in 0..144_000 {
+  for _ in 0..576_000 {
     ticket = culture.draw_ticket()
     draws.get_or_insert((ticket.site, Int(ticket.side), ticket.roll * 4 / dish.roll_count), 0) += 1
   }
 
-  expect draws.size == 6 * 6 * 4 and draws.all((_, count) => 880 < count < 1120)
+  expect draws.size == 6 * 6 * 4 and draws.all((_, count) => 3600 < count < 4400)
 }
 
 // One colony's reach differs by about 5% from side to side, by luck alone. Over 400 colonies that
@@ -138,8 +140,8 @@ test "an empty pipette adds no cells" {
 }
 
 // The pairs of a mother's strain and her daughter's, wherever they differ, in about 20,000 births.
-fn changes_under(mutating: Mutagen) -> List<(Strain, Strain)> {
-  var culture = grown(2, Mix.even(), 0)
+fn changes_under(mutating: Mutagen, seed: Int = 2) -> List<(Strain, Strain)> {
+  var culture = grown(seed, Mix.even(), 0)
   culture.feed(plane.sites_around(Vec2.zero(), 74), agar.rich)
   culture.grow_for(20, mutating: mutating)
   cells = culture.dish.tree.cells
@@ -148,10 +150,14 @@ fn changes_under(mutating: Mutagen) -> List<(Strain, Strain)> {
     .filter(((mother, daughter)) => mother != daughter)
 }
 
+fn mean_mutations(frequency: Frequency) -> Int {
+  List.filled_by(40, seed => changes_under(Mutagen { frequency }, seed: seed).size).sum() / 40
+}
+
 test "mutations come as often as they're set to" {
   expect changes_under(Mutagen { frequency: :off }).is_empty()
-  expect 8 < changes_under(Mutagen { frequency: :rare }).size < 35
-  expect 100 < changes_under(Mutagen { frequency: :common }).size < 180
+  expect 15 < mean_mutations(:rare) < 25
+  expect 125 < mean_mutations(:common) < 155
 }
 
 test "every mutation starts a new shade, and only changes the rate if it's allowed to" {

@@ -1,9 +1,10 @@
 // These check that the experiments show what their lessons say.
 import ../rules/strain { Dye }
 import ./culture { Culture }
+import ./samples
 
 fn run(experiment: Experiment, seed: Int, hours: Int) -> Culture {
-  var grown = Culture(seed)
+  var grown = samples.seeded(seed)
   for mark in experiment.layout(experiment.mix()) { mark.apply(edit grown) }
   grown.grow_for(hours)
   grown
@@ -28,7 +29,7 @@ fn families(grown: Culture, radius: F32) -> Int {
 test "by luck, every color wins sometimes, and only a few families last" {
   set_time_limit(3m)
   var leaders = List<Dye?>()
-  for seed in 0..25 {
+  for seed in 0..60 {
     grown = run(:luck, seed, 35)
     leaders.push(leader(grown, 100))
     expect 6 <= families(grown, 100) <= 24

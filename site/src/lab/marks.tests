@@ -1,10 +1,11 @@
 import shading { vec2 }
+import ./samples
 
 // A wall from rim to rim, down the middle of the dish.
 const divider = Stroke { from: vec2(0, -170), to: vec2(0, 170), radius: wall_radius }
 
 fn grown_from_the_left(layout: [Mark]) -> Culture {
-  var run = Culture(5)
+  var run = samples.seeded(5)
   Mark.food(Stroke.dot(Vec2.zero(), 60)).apply(edit run)
   Mark.drop(Stroke { from: vec2(-14, -40), to: vec2(-14, 40), radius: 4 }, Mix.even())
     .apply(edit run)
@@ -27,7 +28,7 @@ test "nothing gets past a wall" {
 }
 
 test "a drop across a wall lands on both sides, and leaves the wall whole" {
-  var run = Culture(5)
+  var run = samples.seeded(5)
   Mark.wall(divider).apply(edit run)
   Mark.drop(Stroke.dot(Vec2.zero(), 8), Mix.even()).apply(edit run)
   across = run.dish.tree.cells.map(cell => plane.position(cell.site).x)
@@ -45,7 +46,7 @@ test "many families cross where a wall was wiped away" {
 }
 
 test "a wipe turns rich food back to plain" {
-  var run = Culture(1)
+  var run = samples.seeded(1)
   Mark.food(divider).apply(edit run)
   expect run.dish.agar.food[lattice.center] == agar.rich
   Mark.wipe(divider).apply(edit run)

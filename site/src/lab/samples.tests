@@ -2,6 +2,12 @@
 import ../rules/dish { Dish, Ticket }
 import ../rules/lattice { Side }
 import ../rules/strain { Strain }
+import ./culture { Culture }
+
+// A test has to pass with any luck, so slow/other-luck.sh tries other numbers here.
+const first_seed = 0
+
+pub fn seeded(seed: Int) -> Culture { Culture(first_seed + seed) }
 
 // A founder in the center has a line that runs east and forks at cell 3. One cell is born an hour.
 //

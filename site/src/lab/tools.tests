@@ -1,11 +1,11 @@
 import shading { direction }
 import ../rules/mix { Portion }
-import ./culture { Culture }
 import ./plane
+import ./samples
 
 test "yeast gets through a tapped gate, whichever way it faces" {
   outward = direction(F32(each(0..24)) * 0.27)
-  var run = Culture(1)
+  var run = samples.seeded(1)
   Mark.food(Stroke.dot(outward * 50, 20)).apply(edit run)
   for (tool, distance) in [(Tool.gate, F32(50)), (Tool.yeast, F32(39))] {
     mark = tool.mark(outward * distance, outward * distance, Mix.even()) else continue
@@ -22,7 +22,7 @@ test "yeast gets through a tapped gate, whichever way it faces" {
 }
 
 test "a tap is refused where it would do nothing" {
-  var run = Culture(1)
+  var run = samples.seeded(1)
   run.inoculate(plane.sites_around(Vec2.zero(), 20), Mix.even(), 1.0)
   Mark.wall(Stroke.dot(vec2(80, 0), 20)).apply(edit run)
   expect Tool.wall.refusal(Vec2.zero(), run.dish, Mix.even()) is not none
