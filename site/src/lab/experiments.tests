@@ -1,12 +1,13 @@
 // These check that the experiments show what their lessons say.
 import ../rules/strain { Dye }
+import ./census
 import ./culture { Culture }
 import ./samples
 
 fn run(experiment: Experiment, seed: Int, hours: Int) -> Culture {
   var grown = samples.seeded(seed)
   for mark in experiment.layout(experiment.mix()) { mark.apply(edit grown) }
-  grown.grow_for(hours)
+  grown.grow_for(hours, mutating: experiment.mutagen())
   grown
 }
 
@@ -57,4 +58,102 @@ test "a lane leaves far fewer families than the open dish, and nothing gets out 
   grown = run(:lane, each(0..3), 125)
   expect 1 <= families(grown, 158) <= 5
   expect grown.dish.tree.cells.all(cell => plane.position(cell.site).x.abs() < 88)
+}
+
+fn percent_true(outcomes: [Bool]) -> Int {
+  100 * outcomes.count(outcome => outcome) / outcomes.size
+}
+
+// ## Obstacles
+
+// Asks about the place of every pillar in 12 dishes, whether or not the experiment has one there.
+fn percent_at_pillars(experiment: Experiment, ask: fn(Culture, Stroke) -> List<Bool>) -> Int {
+  var outcomes = List<Bool>()
+  for seed in 0..12 {
+    grown = run(experiment, seed, 70)
+    for mark in pillars() {
+      if mark is :wall(pillar) { outcomes += ask(grown, pillar) }
+    }
+  }
+
+  percent_true(outcomes)
+}
+
+fn cells_around(grown: Culture, point: Vec2, radius: F32) -> List<Size> {
+  plane.sites_around(point, radius).filter_map(site => grown.dish.cell_at(site))
+}
+
+// For each cell that's squarely in front of the pillar, whether its line gets past it.
+fn lines_get_past(grown: Culture, pillar: Stroke) -> List<Bool> {
+  outward = pillar.from.normalize_or_zero()
+  far_side = pillar.from.length() + pillar.radius
+  heirs = census.heirs_of(grown.dish, ring_of(grown, far_side))
+  cells_around(grown, pillar.from - outward * pillar.radius, 3).map(id => heirs[id] > 0)
+}
+
+// For each cell that's just behind the pillar, whether its line came within five cells of a side.
+fn lines_graze(grown: Culture, pillar: Stroke) -> List<Bool> {
+  (tree, outward) = (grown.dish.tree, pillar.from.normalize_or_zero())
+  cells_around(grown, pillar.from + outward * (pillar.radius * 1.5), pillar.radius / 2).map(id => {
+    path = tree.line(id).map(member => plane.position(tree.cells[member].site) - pillar.from)
+    path.first_where(offset => offset.dot(outward) <= 0) is some(abreast)
+      and 0 < abreast.length() - pillar.radius < 5
+  })
+}
+
+test "lines that run straight into a pillar end there, though some would go on without it" {
+  set_time_limit(3m)
+  expect percent_at_pillars(:obstacles, lines_get_past) <= 1
+  expect percent_at_pillars(:luck, lines_get_past) >= 7
+}
+
+test "lines that graze a pillar inherit the ground behind it, which wouldn't be theirs without it" {
+  set_time_limit(3m)
+  expect percent_at_pillars(:obstacles, lines_graze) >= 60
+  expect percent_at_pillars(:luck, lines_graze) <= 15
+}
+
+// ## One cell
+
+// The percentages of the edge that are faster and slower than the founder, over 30 dishes.
+fn faster_and_slower(hours: Int) -> (Int, Int) {
+  var rates = List<Int>()
+  for seed in 0..30 {
+    plate = run(:mutants, seed, hours).dish
+    for id in census.edge_of(plate) { rates.push(plate.tree.cells[id].strain.rate) }
+  }
+
+  (percent_true(rates.map(rate => rate > 100)), percent_true(rates.map(rate => rate < 100)))
+}
+
+test "from one cell, faster mutants keep gaining on the edge, and slower ones don't" {
+  set_time_limit(3m)
+  (early, _) = faster_and_slower(12)
+  (midway, _) = faster_and_slower(30)
+  (late, slower) = faster_and_slower(48)
+  expect early + 8 < midway and midway + 8 < late
+  expect late > 27 and slower < 19
+}
+
+test "from one cell, most mutants are buried at once, and faster ones are likelier to flare" {
+  set_time_limit(3m)
+
+  // For each mutation, how it changed the rate and how many cells have it.
+  var clones = List<(Int, Int)>()
+  for seed in 0..60 {
+    tree = run(:mutants, seed, 48).dish.tree
+    sizes = tree.add_up_lines(List.filled(tree.cells.size, 1))
+    expect sizes[0] == tree.cells.size
+    for id, cell in tree.cells {
+      parent = cell.parent else continue
+      mother = tree.cells[parent].strain
+      if cell.strain != mother { clones.push((cell.strain.rate - mother.rate, sizes[id])) }
+    }
+  }
+
+  flares = clones.filter(((_, size)) => size > 1000)
+  expect percent_true(clones.map(((_, size)) => size <= 3)) > 50
+  expect percent_true(clones.map(((change, _)) => change > 0)) < 22
+  expect percent_true(flares.map(((change, _)) => change > 0)) > 28
+  expect 60 < flares.size < clones.size / 20
 }
