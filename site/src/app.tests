@@ -153,6 +153,24 @@ test "two cells' lines meet at a marked ancestor, unless they have different fou
   expect not tags[0].overlaps(tags[1])
 }
 
+test "a line has as many generations when its founder is touched too, and a new run lets go of it" {
+  set_time_limit(12m)
+  tab = open_lab()
+  tab.click("One cell")
+  grow(tab, hours: 24)
+  touch(tab, 30, 0)
+  story = tab.texts(css(".story"))[0]
+  count = story.words().list().filter_map(word => word.to_int())[0]
+
+  // A generation moves one cell width.
+  expect 30 <= count < 60
+  touch(tab, 0, 0)
+  expect tab.has_text(css(".story"), "dabbed in hour 0. That's {count} generations before A and 0 before B.")
+
+  tab.click("Run again")
+  expect tab.count(css(".tag")) == 0 and tab.has_text(css(".story"), "Touch any cell")
+}
+
 test "mutants of one blue cell show as other shades" {
   set_time_limit(12m)
   tab = open_lab()

@@ -10,6 +10,14 @@ test "two branches end where they meet, and the trunk goes on to the founder" {
   expect traced.meeting == cells[3] and traced.founders() == [cells[0]]
 }
 
+test "a touched ancestor is the meeting, even if it's the founder" {
+  tree = forked_dish().tree
+  cells = tree.cells
+  traced = Trace.of(tree, [0, 3])
+  expect traced.branches == [[cells[0]], [cells[3], cells[2], cells[0]]]
+  expect traced.trunk == [cells[0]] and traced.meeting == cells[0]
+}
+
 test "strangers are each traced to their own founder" {
   tree = forked_dish().tree
   traced = Trace.of(tree, [5, 1])

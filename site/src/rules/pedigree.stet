@@ -47,23 +47,50 @@ pub spec fn is_shared(cells: [Cell], a: Int, b: Int, ancestor: Int) -> Bool {
   descends(cells, a, ancestor) and descends(cells, b, ancestor)
 }
 
-// The cell, then its parent, and so on back to a founder.
-pub fn Pedigree.line(self, id: CellId) -> List<CellId> {
+// The number of births between a cell's founder and the cell.
+pub spec fn generation(cells: [Cell], id: Int) -> Int {
+  decreases max(id, 0)
+
+  if cells.get(id)?.parent is some(parent) and parent < id {
+    generation(cells, parent) + 1
+  } else {
+    0
+  }
+}
+
+pub spec fn founder_of(cells: [Cell], id: Int) -> Int {
+  decreases max(id, 0)
+
+  if cells.get(id)?.parent is some(parent) and parent < id { founder_of(cells, parent) } else { id }
+}
+
+// The cell, then its parent, and so on back to a founder, or to `oldest` if that's on the way.
+pub fn Pedigree.line(self, id: CellId, oldest: CellId? = none) -> List<CellId> {
   require id < @cells.size
 
   claim result.size > 0 and result[0] == id
   claim every member in result { member < @cells.size }
   claim every k in 1..result.size { @cells[result[k - 1]].parent == result[k] }
-  claim @cells[result[result.size - 1]].parent is none
+  claim every k, member in result { generation(@cells, member) == generation(@cells, id) - k }
+  claim every member in result { founder_of(@cells, member) == founder_of(@cells, id) }
+  claim if oldest is some(ancestor) and descends(@cells, id, ancestor) {
+    result[result.size - 1] == ancestor
+  } else {
+    @cells[result[result.size - 1]].parent is none
+  }
 
   var line: List<CellId> = [id]
-  var oldest = id
-  while @cells[oldest].parent is some(parent) {
-    invariant line.size > 0 and line[line.size - 1] == oldest
+  var reached = id
+  while reached != oldest and @cells[reached].parent is some(parent) {
+    invariant line.size > 0 and line[line.size - 1] == reached
+    invariant if oldest is some(ancestor) {
+      descends(@cells, reached, ancestor) == descends(@cells, id, ancestor)
+    }
+
     invariant every k in 1..line.size { @cells[line[k - 1]].parent == line[k] }
 
     line.push(parent)
-    oldest = parent
+    reached = parent
   }
 
   line

@@ -18,6 +18,12 @@ test "a line runs from a cell back to its founder" {
   expect two_families().line(1) == [1]
 }
 
+test "a line stops early at an ancestor, but not at a cousin or a stranger" {
+  expect two_families().line(8, oldest: 4) == [8, 7, 4]
+  expect two_families().line(8, oldest: 8) == [8]
+  expect two_families().line(8, oldest: each(3, 5)) == [8, 7, 4, 2, 0]
+}
+
 test "cousins meet at their most recent ancestor, and not at their founder" {
   expect two_families().common_ancestor(6, 8) == 2
   expect two_families().common_ancestor(8, 6) == 2
