@@ -4,6 +4,7 @@ import ../rules/agar { Food }
 import ../rules/dish { Dish, Ticket }
 import ../rules/lattice { Side, Site }
 import ../rules/mix { Mix }
+import ../rules/pedigree { Cell }
 import ./mutagen { Mutagen }
 
 pub const ticks_per_hour = 60
@@ -36,14 +37,39 @@ pub fn Culture.set_walls(edit self, sites: [Site], is_wall: Bool) {
 
 // Each site gets a founder with the chance `density`, and each founder is drawn from the mix.
 pub fn Culture.inoculate(edit self, sites: [Site], pipette: Mix, density: F64) {
+  claim never uses Dish.add_founder except [Culture.dab]
+  claim before Culture.dab(_, site, used) { sites.has(site) and used == pipette }
+
   if pipette.total() == 0 { return }
   for site in sites {
-    if not @luck.chance(density) { continue }
-    place = pipette.owner_of(@luck.below(pipette.total())) else panic("every part has an owner")
-    @dish.add_founder(site, pipette.portions[place].strain())
+    if @luck.chance(density) { @dab(site, pipette) }
   }
 
   @edits += 1
+}
+
+// One of all the pipette's numbers is drawn, and whichever portion owns it gets the site.
+fn Culture.dab(edit self, site: Site, pipette: Mix) {
+  claim Rng.below.calls.size == 1
+  claim every Rng.below(_, count) returned number {
+    count == pipette.total()
+      and pipette.owner_of(number) is some(place)
+      and if (old @dish.ground)[site] is :open {
+        founder = Cell {
+          site,
+          parent: none,
+          strain: pipette.portions[place].strain(),
+          born: @dish.clock,
+        }
+
+        @dish.tree.cells == old @dish.tree.cells + [founder]
+      } else {
+        identical(@dish, old @dish)
+      }
+  }
+
+  place = pipette.owner_of(@luck.below(pipette.total())) else panic("every part has an owner")
+  @dish.add_founder(site, pipette.portions[place].strain())
 }
 
 // In these claims, `then` is the culture as it was when a ticket was drawn.

@@ -134,6 +134,27 @@ test "rich food doubles a colony's speed, and without food it can't grow" {
   expect grown(3, Mix.even(), 6, food: 0).dish.tree.cells.all(cell => cell.parent is none)
 }
 
+test "a drop has each portion's rate, and as many founders as its parts and the density call for" {
+  pipette = Mix {
+    portions: [
+      Portion { dye: :violet, parts: 20, rate: 70 },
+      Portion { dye: :mint, parts: 19, rate: 85 },
+      Portion { dye: :sky, parts: 0 },
+      Portion { dye: :coral, parts: 20, rate: 130 },
+      Portion { dye: :gold, parts: 11 },
+    ],
+  }
+
+  // The dish has 92,845 sites, so each of the 70 parts should get about 995 founders.
+  var culture = samples.seeded(1)
+  culture.inoculate(plane.sites_around(Vec2.zero(), 161), pipette, 0.75)
+  for portion in pipette.portions {
+    kind = Strain { dye: portion.dye, rate: portion.rate }
+    founders = culture.dish.tree.cells.count(cell => cell.strain == kind)
+    expect 950 * portion.parts <= founders <= 1040 * portion.parts
+  }
+}
+
 test "an empty pipette adds no cells" {
   empty = Mix { portions: [Portion { dye: :coral, parts: 0 }] }
   expect grown(1, empty, 1).dish.tree.cells.is_empty()

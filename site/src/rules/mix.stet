@@ -7,7 +7,11 @@ pub type Parts = Int where 0 <= it <= most_parts
 pub data Portion { key dye: Dye, parts: Parts = most_parts / 2, rate: Rate = 100 }
 pub data Mix { portions: List<Portion> }
 
-pub fn Portion.strain(self) -> Strain { Strain { dye: @dye, rate: @rate } }
+pub fn Portion.strain(self) -> Strain {
+  claim result.dye == @dye and result.rate == @rate and result.mutations == 0
+
+  Strain { dye: @dye, rate: @rate }
+}
 
 pub fn Mix.even() -> Mix { Mix { portions: Dye.all.map(dye => Portion { dye }) } }
 
