@@ -165,7 +165,10 @@ test "a line has as many generations when its founder is touched too, and a new 
   // A generation moves one cell width.
   expect 30 <= count < 60
   touch(tab, 0, 0)
-  expect tab.has_text(css(".story"), "dabbed in hour 0. That's {count} generations before A and 0 before B.")
+  expect tab.has_text(
+    css(".story"),
+    "dabbed in hour 0. That's {count} generations before A and 0 before B.",
+  )
 
   tab.click("Run again")
   expect tab.count(css(".tag")) == 0 and tab.has_text(css(".story"), "Touch any cell")

@@ -72,6 +72,14 @@ fn Culture.dab(edit self, site: Site, pipette: Mix) {
   @dish.add_founder(site, pipette.portions[place].strain())
 }
 
+spec fn takes_after_mother(cells: [Cell], id: Int, mutating: Mutagen) -> Bool {
+  cells.get(id) is some(daughter)
+    and daughter.parent is some(parent)
+    and cells.get(parent) is some(mother)
+    and daughter.strain.dye == mother.strain.dye
+    and (mutating.changes_rate or daughter.strain.rate == mother.strain.rate)
+}
+
 // In these claims, `then` is the culture as it was when a ticket was drawn.
 pub fn Culture.tick(edit self, mutating: Mutagen) {
   claim @dish.clock == old @dish.clock + 1
@@ -97,6 +105,18 @@ pub fn Culture.tick(edit self, mutating: Mutagen) {
     last Culture.draw_ticket(then) returned ticket
       and ticket == offered
       and identical(then.dish, plate)
+  }
+
+  // Each birth has one draw for a mutation, and gets whatever that gave.
+  claim before Dish.bud(_, _, mutation) {
+    last Mutagen.draw(used, _) returned change and used == mutating and change == mutation
+  }
+
+  claim if succeeds { Mutagen.draw.calls.size == Dish.bud.calls.size }
+
+  // A daughter never changes color, and keeps her mother's rate unless mutations may change it.
+  claim every id in old @dish.tree.cells.size..@dish.tree.cells.size {
+    takes_after_mother(@dish.tree.cells, id, mutating)
   }
 
   @dish.tick()

@@ -14,6 +14,8 @@ pub data Mutagen { frequency: Frequency = :rare, changes_rate: Bool = false }
 const rate_changes = [-20, -10, -5, 0, 0, 0, 0, 0, 5, 12]
 
 pub fn Mutagen.draw(self, edit luck: Rng) -> Mutation? {
+  claim if result is some(change) and not @changes_rate { change.rate_change == 0 }
+
   if not luck.chance(@frequency.chance) { return none }
   turn = luck.between(14, 26)
   Mutation {

@@ -3,7 +3,7 @@
 import ./agar { Agar, Food }
 import ./lattice { Side, Site, site_count }
 import ./pedigree { Cell, CellId, Pedigree }
-import ./strain { Mutation, Strain }
+import ./strain { Mutation, Rate, Strain }
 
 // Everything beyond the rim is glass.
 pub type Ground = open | wall | glass | cell(CellId)
@@ -187,6 +187,9 @@ fn settle(edit ground: List<Ground>, edit frontier: Set<Site>, site: Site, id: C
     if ground[other] is not :cell(_) { frontier.add(other) }
   }
 }
+
+// There are enough rolls that no rate or food is so high that some of it is wasted.
+pub proof fn no_chance_is_cut_short(rate: Rate, food: Food) { claim rate * food <= roll_count }
 
 // Every ticket for a site on the frontier has exactly one number, so numbers that are drawn evenly
 // favor no site, side or roll.

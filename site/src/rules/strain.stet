@@ -31,6 +31,9 @@ pub data Mutation { turn: Int, lightness: Int, rate_change: Int }
 pub fn Strain.passed_on(self, mutation: Mutation?) -> Strain {
   claim result.dye == @dye
   claim (result == self) == (mutation is none)
+  claim if mutation is some(change) and slowest <= @rate + change.rate_change <= fastest {
+    result.rate == @rate + change.rate_change
+  }
 
   change = mutation else return self
   turn = if (@shade.hue + change.turn).abs() > widest_turn { -change.turn } else { change.turn }
