@@ -29,6 +29,9 @@ pub data Census {
 }
 
 pub fn Census.of(plate: Dish) -> Census {
+  claim result.cells == plate.tree.cells.size and result.food_left == plate.agar.food.sum()
+  claim result.founders == plate.tree.cells.count(cell => cell.parent is none)
+
   cells = plate.tree.cells
   at_edge = edge_of(plate)
   var edge = Tally {}

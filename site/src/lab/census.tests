@@ -1,4 +1,9 @@
+import shading { Vec2, vec2 }
+import ../rules/mix { Mix }
+import ./marks { Mark, Stroke }
+import ./mutagen { Mutagen }
 import ./samples { forked_dish }
+import ./tools { Tool }
 
 test "the census counts cells, founders and each color's share of the edge" {
   counted = Census.of(forked_dish())
@@ -11,6 +16,14 @@ test "a family that's walled in has left the edge" {
   var plate = forked_dish()
   for site in lattice.neighbors(lattice.center - 5) { plate.set_wall(site, true) }
   expect Census.of(plate).families == 1 and Census.of(plate).edge.counts == [0, 0, 6, 0, 0]
+}
+
+test "a cell that has reached the rim is still on the edge" {
+  var plate = Dish()
+  at_rim = lattice.center + lattice.radius
+  plate.add_founder(at_rim, strain.Strain { dye: :sky })
+  for site in lattice.neighbors(at_rim) { plate.set_wall(site, true) }
+  expect Census.of(plate).families == 1 and Census.of(plate).edge.counts == [0, 0, 0, 1, 0]
 }
 
 test "a dish is growing only while there's food that a cell can reach" {
@@ -35,4 +48,47 @@ test "a run ends an hour after its last birth" {
   expect not Census.of(plate).is_over()
   plate.tick()
   expect Census.of(plate).is_over()
+}
+
+// A person uses a tool, and then waits for a while.
+data Step { tool: Tool, from: u8, to: u8, ticks: u8 }
+
+// These are close together and by the rim, so that cells, walls and glass often meet.
+fn spot(number: u8) -> Vec2 { vec2(F32(number % 8) * 5 + 130, F32(number / 8 % 8) * 5) }
+
+fn dish_after(seed: Int, steps: [Step]) -> Dish {
+  var run = samples.seeded(seed)
+  Mark.wipe(Stroke.dot(spot(28), 20)).apply(edit run)
+  Mark.drop(Stroke.dot(spot(28), 4), Mix.even()).apply(edit run)
+  for step in steps {
+    if step.tool.mark(spot(step.from), spot(step.to), Mix.even()) is some(mark) {
+      mark.apply(edit run)
+    }
+
+    for _ in 0..step.ticks { run.tick(Mutagen { frequency: :common, changes_rate: true }) }
+  }
+
+  run.dish
+}
+
+test "the census agrees with a look round every cell" (seed: u32, steps: [Step; 6]) {
+  set_time_limit(2m)
+  plate = dish_after(seed, steps)
+  var edge = Tally {}, rates = List<Int>(), founders = Set<Size?>(), can_grow = false
+  for id, cell in plate.tree.cells {
+    around = lattice.neighbors(cell.site)
+    if around.any(site => plate.ground[site] is :open and plate.agar.food[site] > 0) {
+      can_grow = true
+    }
+
+    if around.any(site => plate.ground[site] is :open | :glass) {
+      edge.counts[Int(cell.strain.dye)] += 1
+      rates.push(cell.strain.rate)
+      founders.add(plate.tree.line(id).last())
+    }
+  }
+
+  counted = Census.of(plate)
+  expect (counted.edge, counted.families, counted.is_growing) == (edge, founders.size, can_grow)
+  expect (counted.mean_rate * F64(rates.size)).round() == F64(rates.sum())
 }
