@@ -28,6 +28,7 @@ pub type Dish {
       if lattice.are_adjacent(cell.site, site) { @ground[site] is :cell(_) or @frontier.has(site) }
     }
   }
+  // The glass is all that's beyond the rim, and nothing else.
   claim every site, here in @ground { (here is :glass) == not lattice.is_inside(site) }
   // These hold for any method that's added later, too.
   claim every method {
@@ -35,10 +36,12 @@ pub type Dish {
   }
   claim every method except [set_wall] { keeps_its_walls(old self, self) }
   claim every method except [set_food] { @agar.served == old @agar.served }
+  claim every method except [set_food, bud] { identical(@agar, old @agar) }
+  claim every method except [add_founder, bud] { identical(@tree, old @tree) }
   claim every method except [add_founder] { founder_count(self) == founder_count(old self) }
 
 // No cell ever dies, moves or changes, so an ancestry that has been traced stays true.
-pub spec fn keeps_its_cells(before: Dish, now: Dish) -> Bool {
+spec fn keeps_its_cells(before: Dish, now: Dish) -> Bool {
   before.tree.cells.size <= now.tree.cells.size
     and every id, cell in before.tree.cells { now.tree.cells[id] == cell }
 }
@@ -50,7 +53,7 @@ spec fn fills_only_open_ground(before: Dish, now: Dish) -> Bool {
   }
 }
 
-pub spec fn keeps_its_walls(before: Dish, now: Dish) -> Bool {
+spec fn keeps_its_walls(before: Dish, now: Dish) -> Bool {
   every site, here in now.ground { (here is :wall) == (before.ground[site] is :wall) }
 }
 
