@@ -64,11 +64,12 @@ test "each tool leaves its mark where it's used" {
   expect [-50.0, -30.0, -10.0, 10.0].count(x => is_rich_food(color_at(tab, x, -100))) >= 2
   expect is_agar(color_at(tab, 30, -100))
 
-  // They're all there in the next run too.
+  // They're all there in the next run too, and in the same order, so the wipe still cuts the wall.
   tab.click("Run again")
   wait(3s)
   look(tab)
   expect is_yeast(color_at(tab, -90, 60)) and is_wall(color_at(tab, 95, 60))
+  expect is_wall(color_at(tab, -30, -50)) and is_agar(color_at(tab, 30, -50))
 }
 
 test "a ring shows what the tool will cover, and a tap on the colony is explained" {
