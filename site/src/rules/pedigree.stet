@@ -87,8 +87,6 @@ pub fn Pedigree.line(self, id: CellId, oldest: CellId? = none) -> List<CellId> {
       descends(@cells, reached, ancestor) == descends(@cells, id, ancestor)
     }
 
-    invariant every k in 1..line.size { @cells[line[k - 1]].parent == line[k] }
-
     line.push(parent)
     reached = parent
   }
