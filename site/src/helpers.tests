@@ -16,6 +16,22 @@ pub fn open_lab(width: Int = 1100, height: Int = 640) -> BrowserTab {
   tab
 }
 
+// The words and figures need no GPU, and are far quicker to test without one.
+pub fn open_panels() -> BrowserTab {
+  tab = open_blank_tab()
+  tab.set_frame_rate(4)
+  tab.visit("/")
+  tab
+}
+
+pub fn figure(tab: BrowserTab, id: Str) -> Int {
+  tab.texts(css(id))[0].replace(",", "").to_int() else panic("a figure is a number")
+}
+
+pub fn percents(tab: BrowserTab) -> List<Int> {
+  tab.texts(css(".legend li")).filter_map(item => item.cut(' ').1?.replace("%", "").to_int())
+}
+
 pub fn look(tab: BrowserTab) {
   tab.set_gpu_drawing(true)
   wait(500ms)

@@ -1,22 +1,8 @@
 // These tests read the page's words and figures, which need no GPU.
-import test_tabs { BrowserTab, becomes_true, css, open_blank_tab, role, wait }
+import test_tabs { becomes_true, css, role, wait }
+import ./helpers { figure, open_panels, percents }
 
 with test_tabs
-
-fn open_panels() -> BrowserTab {
-  tab = open_blank_tab()
-  tab.set_frame_rate(4)
-  tab.visit("/")
-  tab
-}
-
-fn figure(tab: BrowserTab, id: Str) -> Int {
-  tab.texts(css(id))[0].replace(",", "").to_int() else panic("a figure is a number")
-}
-
-fn percents(tab: BrowserTab) -> List<Int> {
-  tab.texts(css(".legend li")).filter_map(item => item.cut(' ').1?.replace("%", "").to_int())
-}
 
 test "the food falls by one for each new cell" {
   set_time_limit(5m)
