@@ -66,6 +66,11 @@ h2 { margin: 0; font-size: 0.7rem; font-weight: 600; letter-spacing: 0.09em; tex
 #dish { position: absolute; inset: 0; width: 100%; height: 100%; touch-action: none; cursor: crosshair; }
 .no-gpu { position: absolute; inset: 45% 1rem auto; text-align: center; }
 
+#dish:focus-visible { outline-offset: -2px; }
+#dish:not(:focus-visible) ~ :is(.crosshair, #dish-keys) { display: none; }
+#dish-keys { position: absolute; inset: 0.5rem 1rem auto; width: fit-content; margin: 0 auto; padding: 0.1em 0.7em; border-radius: 1em; font-size: 0.8rem; background: #0a0e16d0; pointer-events: none; }
+.crosshair { position: absolute; width: 16px; height: 16px; translate: -50% -50%; border: 2px solid white; border-radius: 50%; box-shadow: 0 0 0 2px #000a, inset 0 0 0 1px #000a; pointer-events: none; }
+
 /* A tag is a point on its cell, with the words floating beside it. */
 .tag { position: absolute; width: 2px; height: 2px; margin: -1px; pointer-events: none; }
 .tag span { position: absolute; translate: -50% calc(-100% - 8px); padding: 0 0.5em; border-radius: 1em; font-size: 0.75rem; font-weight: 600; white-space: nowrap; color: #0a0e16; background: white; box-shadow: 0 1px 6px #000a; }

@@ -1,9 +1,9 @@
 // These tests look at the picture that the GPU draws.
 import math { tau }
-import test_tabs { BrowserTab, TestColor, css, open_tab, role, wait }
+import test_tabs { BrowserTab, css, open_tab, role, wait }
 import ./helpers {
   brightness, color_at, colors_around, drag, dye_of, grow, hue_of, is_agar, is_rich_food, is_white,
-  place_of, point_at, touch, is_wall, is_yeast, look, open_lab,
+  place_of, point_at, touch, is_wall, is_yeast, look, open_lab, through_microscope,
 }
 import ./rules/strain { Dye }
 
@@ -221,13 +221,6 @@ test "the founder of a cell at the rim is lit as a survivor, and the drop's midd
   look(tab)
   expect tab.count(css(".tag")) == 0 and not is_yeast(color_at(tab, 0, 0))
   expect founders.all(((x, y)) => brightness(color_at(tab, x, y)) > 120)
-}
-
-fn through_microscope(tab: BrowserTab) -> List<TestColor> {
-  List.filled_by(
-    24,
-    k => tab.color_at(css("#microscope"), F64(10 + k % 6 * 42), F64(10 + k / 6 * 52)),
-  )
 }
 
 test "the microscope follows the edge, until the pointer takes it somewhere" {

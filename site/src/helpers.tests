@@ -77,6 +77,13 @@ pub fn colors_around(tab: BrowserTab, radius: F64, count: Size = 24) -> List<Tes
   })
 }
 
+pub fn through_microscope(tab: BrowserTab) -> List<TestColor> {
+  List.filled_by(
+    24,
+    k => tab.color_at(css("#microscope"), F64(10 + k % 6 * 42), F64(10 + k / 6 * 52)),
+  )
+}
+
 fn oklab_of(color: TestColor) -> (F64, F64, F64) {
   colors.rgb(u8(color.r), u8(color.g), u8(color.b)).to_oklab()
 }

@@ -1,6 +1,8 @@
 // Whatever a mouse can do or find out, a keyboard can too.
 import test_tabs { BrowserTab, css, role, wait }
-import ./helpers { color_at, drag, figure, grow, is_wall, look, open_lab, open_panels }
+import ./helpers {
+  color_at, drag, figure, grow, is_agar, is_wall, look, open_lab, open_panels, through_microscope,
+}
 import ./lab/tools { Tool }
 
 with test_tabs
@@ -31,10 +33,10 @@ fn built_with_every_tool(by_keys: Bool) -> (List<Bool>, Int, Int) {
   tab.click("Pause")
   var at = (0.0, 0.0)
   for tool in Tool.all {
-    // The later tools share the rows of the earlier ones, so the wipe has a wall to cut.
-    (x, y) = (F64(Int(tool) / 3 * 25), F64(Int(tool) % 3 * 40 - 40))
+    // Each tool has a row of its own, but the wipe needs a wall to cut.
+    (x, y) = if tool is :wipe { (25.0, 20.0) } else { (0.0, F64(Int(tool) * 20 - 20)) }
     tab.click(tool.label)
-    for (from, to) in [((-x - 25.0, y), (-x - 25.0, y)), ((x, y), (x + 40.0, y))] {
+    for (from, to) in [((x - 15.0, y), (x - 15.0, y)), ((x, y), (x + 25.0, y))] {
       if by_keys {
         tab.press_in(css("#dish"), "0")
         walk(tab, at, from)
@@ -49,8 +51,8 @@ fn built_with_every_tool(by_keys: Bool) -> (List<Bool>, Int, Int) {
   }
 
   look(tab)
-  walls = [-40.0, 40.0].flat_map(y => {
-    [-50.0, -25.0, -10.0, 10.0, 30.0, 45.0, 60.0, 75.0].map(x => is_wall(color_at(tab, x, y)))
+  walls = [20.0, 40.0].flat_map(y => {
+    [-35.0, -15.0, 0.0, 6.0, 12.5, 22.0, 35.0].map(x => is_wall(color_at(tab, x, y)))
   })
 
   (walls, figure(tab, "#food"), figure(tab, "#cells"))
@@ -59,11 +61,11 @@ fn built_with_every_tool(by_keys: Bool) -> (List<Bool>, Int, Int) {
 test "every tool builds the same by keys as by the pointer" {
   set_time_limit(12m)
   (walls, food, cells) = built_with_every_tool(by_keys: false)
-  expect walls.count(is_there => is_there) >= 4 and food > 186_500 and cells > 400
+  expect walls.count(is_there => is_there) >= 4 and food > 186_500 and cells > 300
 
   // Which sites get a founder is luck, and the pointer is only as exact as a pixel.
   (keyed_walls, keyed_food, keyed_cells) = built_with_every_tool(by_keys: true)
-  expect keyed_walls == walls and (keyed_food - food).abs() < 100 and keyed_cells > 400
+  expect keyed_walls == walls and (keyed_food - food).abs() < 100 and keyed_cells > 300
 }
 
 test "every tooltip shows for the Tab key" {
@@ -80,4 +82,47 @@ test "every tooltip shows for the Tab key" {
   }
 
   expect tab.count(css(".run")) == 1 and tips == tab.count(css("[data-tip]"))
+}
+
+test "the keys zoom in on the crosshair, and the view and the microscope follow it" {
+  set_time_limit(12m)
+  tab = open_lab(height: 840)
+  tab.click("Pause")
+  tab.press_in(css("#dish"), "0")
+  walk(tab, (0.0, 0.0), (20.0, -10.0))
+  before = tab.bounding_box(css(".crosshair"))
+  for _ in 0..4 { tab.press("+") }
+  expect (tab.bounding_box(css(".crosshair")).x - before.x).abs() < 1.0
+  expect tab.is_disabled("Zoom in")
+
+  // That's 19 cell widths, which is further than the view reached.
+  for _ in 0..60 { tab.press("right") }
+  tab.press("enter")
+  crosshair = tab.bounding_box(css(".crosshair"))
+  expect crosshair.overlaps(tab.bounding_box(css("#dish")))
+  expect (tab.bounding_box(css(".tag", text: "A")).x - crosshair.x).abs() < 30.0
+
+  tab.press("0")
+  walk(tab, (40.0, 0.0), (140.0, 0.0))
+  look(tab)
+  expect through_microscope(tab).all(is_agar)
+}
+
+test "nothing is built before the crosshair shows, or after the focus has left" {
+  set_time_limit(5m)
+  tab = open_panels()
+  tab.click("Empty dish")
+  tab.click("Yeast")
+  tab.press_in(css("#dish"), "space")
+  expect tab.count(css(".crosshair")) == 1
+
+  tab.key_down("space")
+  tab.focus("Pure luck")
+  tab.focus(css("#dish"))
+  tab.press("right")
+  tab.key_up("space")
+  expect figure(tab, "#cells") == 0
+
+  tab.press("space")
+  expect figure(tab, "#cells") > 0
 }

@@ -24,6 +24,13 @@ pub fn Framing.zoom_by(edit self, scale: F64) {
   @follow(Motion { x: @width / 2.0, y: @height / 2.0, scale })
 }
 
+// Moves the view just far enough that the point is a tenth of it from the sides, if it can.
+pub fn Framing.bring_into_view(edit self, point: Vec2) {
+  (x, y) = @pixel_of(point)
+  (to_x, to_y) = (x.clamp(@width * 0.1, @width * 0.9), y.clamp(@height * 0.1, @height * 0.9))
+  @follow(Motion { x: to_x, y: to_y, dx: to_x - x, dy: to_y - y })
+}
+
 // The point of the dish that's under a pixel.
 pub fn Framing.point_at(self, x: F64, y: F64) -> Vec2 {
   across = zoom.point_at(x, @zoom.x, @zoom.scale, @across())

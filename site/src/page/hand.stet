@@ -18,11 +18,13 @@ pub var hover: Vec2? = none
 
 var pointers = gestures.Pointers()
 var is_steering = false
-var gate_start: Vec2? = none
+
+// Where the tool was put down, while it's being dragged.
+var drag_start: Vec2? = none
 
 pub fn pick_up(chosen: Tool) {
   @tool = chosen
-  @gate_start = none
+  cancel_drag()
 }
 
 pub fn resize(width: F64, height: F64) {
@@ -30,54 +32,54 @@ pub fn resize(width: F64, height: F64) {
   if resized != @frame { @frame = resized }
 }
 
+pub fn steer(motion: Motion) { @frame.follow(motion) }
 pub fn zoom_by(scale: F64) { @frame.zoom_by(scale) }
 pub fn show_all() { @frame.zoom_by(0.0) }
+
+pub fn aim(point: Vec2) {
+  @hover = point
+  @frame.bring_into_view(point)
+}
 
 pub fn press(event: PointerEvent) {
   @pointers.press(event)
   @is_steering = event.button != 0 or @pointers.count() > 1
-  @gate_start = none
+  cancel_drag()
   @hover = @frame.point_at(event.x, event.y)
 }
 
 pub fn move(event: PointerEvent) {
   if @pointers.move(event) is some(motion) {
-    if @is_steering or @tool is :trace { @frame.follow(motion) } else { drag(motion) }
+    if @is_steering or @tool is :trace {
+      steer(motion)
+    } else {
+      from = @frame.point_at(motion.x - motion.dx, motion.y - motion.dy)
+      drag(from, @frame.point_at(motion.x, motion.y))
+    }
   }
 
   @hover = @frame.point_at(event.x, event.y)
 }
 
-// A gate is straight, so it's only built once both of its ends are known.
-fn drag(motion: Motion) {
-  from = @frame.point_at(motion.x - motion.dx, motion.y - motion.dy)
-  to = @frame.point_at(motion.x, motion.y)
-  if @tool is :gate {
-    @gate_start = @gate_start else from
-  } else if from != to {
-    use_tool(from, to)
-  }
-}
-
 pub fn lift(event: PointerEvent) {
   at = @frame.point_at(event.x, event.y)
   if @pointers.lift(event) and not @is_steering { tap(at) }
-  if @gate_start.take() is some(from) { use_tool(from, at) }
+  end_drag(at)
 }
 
 pub fn cancel(event: PointerEvent) {
   @pointers.cancel(event)
-  @gate_start = none
+  cancel_drag()
 }
 
 pub fn leave() { @hover = none }
 
 pub fn turn_wheel(event: PointerEvent) {
   event.prevent_default()
-  @frame.follow(gestures.wheel(event, always_zooms: true))
+  steer(gestures.wheel(event, always_zooms: true))
 }
 
-fn tap(at: Vec2) {
+pub fn tap(at: Vec2) {
   if @tool is :trace {
     // Cells are tiny from far away, so a touch needn't be exact.
     tracer.touch(at, F32(1.0 + 3.0 / @frame.zoom.scale))
@@ -88,6 +90,19 @@ fn tap(at: Vec2) {
   }
 }
 
+pub fn drag(from: Vec2, to: Vec2) {
+  @drag_start = @drag_start else from
+  if @tool is not :gate and from != to { use_tool(from, to) }
+}
+
+// A gate is straight, so it's only built once both of its ends are known.
+pub fn end_drag(at: Vec2) {
+  if @drag_start.take() is some(from) and @tool is :gate { use_tool(from, at) }
+}
+
+pub fn cancel_drag() { @drag_start = none }
+pub fn is_dragging() -> Bool { @drag_start is not none }
+
 fn use_tool(from: Vec2, to: Vec2) {
   if @tool.mark(from, to, pipette.contents) is some(mark) { bench.add(mark) }
 }
@@ -96,6 +111,6 @@ fn use_tool(from: Vec2, to: Vec2) {
 pub fn preview() -> List<Stroke> {
   at = @hover else return []
   if @tool is :trace { return [] }
-  if @tool is :gate { return marks.wings_of(@tool.stroke(@gate_start else at, at)) }
-  if @pointers.count() > 0 { [Stroke.dot(at, @tool.radius)] } else { [@tool.stroke(at, at)] }
+  if @tool is :gate { return marks.wings_of(@tool.stroke(@drag_start else at, at)) }
+  if is_dragging() { [Stroke.dot(at, @tool.radius)] } else { [@tool.stroke(at, at)] }
 }

@@ -50,6 +50,7 @@ pub view EarlierRuns() {
       <div
         class="run"
         role="img"
+        tabindex="0"
         aria-label={words.shares(outcome)}
         data-tip={words.shares(outcome)}
       >

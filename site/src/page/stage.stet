@@ -9,6 +9,7 @@ import ../picture/ink { Ink }
 import ../picture/painter { Painter }
 import ../picture/threads
 import ./bench
+import ./crosshair { Crosshair }
 import ./framing
 import ./hand
 import ./microscope
@@ -71,8 +72,10 @@ pub view Stage() {
   <div class="stage">
     <canvas
       id="dish"
-      role="img"
+      role="application"
+      tabindex="0"
       aria-label="A dish of colored yeast"
+      aria-describedby="dish-keys"
       on.mount={@screen = element}
       on.pointerdown={hand.press(event)}
       on.pointermove={hand.move(event)}
@@ -81,7 +84,11 @@ pub view Stage() {
       on.pointerleave={hand.leave()}
       on.wheel={hand.turn_wheel(event)}
       on.contextmenu={event.prevent_default()}
+      on.keydown={crosshair.press(event)}
+      on.keyup={crosshair.lift(event)}
+      on.blur={crosshair.leave()}
     ></canvas>
+    <Crosshair/>
     <tracer.Tags frame={hand.frame}/>
     <buttons.Buttons
       can_zoom_in={hand.frame.zoom.scale < framing.most_zoom}

@@ -48,8 +48,8 @@ pub view Kinship() {
       </p>
     }
     <p class="story" role="status">{words.kinship(@traced)}</p>
-    <label data-tip="Light only the ancestors of the edge">
-      <input type="checkbox" role="switch" checked={edit @shows_survivors}/>
+    <label>
+      <input type="checkbox" role="switch" data-tip="Light only the ancestors of the edge" checked={edit @shows_survivors}/>
       "Show all surviving lines"
     </label>
   </section>
