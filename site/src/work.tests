@@ -55,3 +55,61 @@ test "the tour doesn't replace a mix that was made by clicks alone" {
   wait(25s)
   expect tab.has_text(role(:tabpanel), "All five colors") and tab.value("Gold parts") == "0"
 }
+
+type Made = yeast | food | result
+
+// What shows of the work, apart from the luck of a new run.
+fn signs_of_work(tab: BrowserTab) -> (List<Text>, Bool, Int) {
+  (tab.texts(css("[role=tabpanel], #food")), figure(tab, "#cells") > 0, tab.count(css(".run")))
+}
+
+fn undo_if_offered(tab: BrowserTab) {
+  if tab.count(role(:button, "Undo")) > 0 { tab.click("Undo") }
+}
+
+test "no button or key loses a mark or a result, unless Undo brings it back" {
+  set_time_limit(5m)
+  tab = open_panels()
+  made = each(Made.yeast, Made.food, Made.result)
+  tab.click(if made is :result { "Obstacles" } else { "Empty dish" })
+  match made {
+    :yeast => dab(tab, "Yeast")
+    :food => dab(tab, "Food")
+    :result => {
+      wait(2s)
+      tab.click("Run again")
+    }
+  }
+
+  tab.click("Pause")
+  before = signs_of_work(tab)
+  for label in tab.texts(css("button")).filter(label => not label.is_empty()) {
+    tab.click(css("button", text: label))
+    undo_if_offered(tab)
+    expect (label, signs_of_work(tab)) == (label, before)
+  }
+
+  letters = List.filled_by(26, k => "{Char(u8('a' + k))}")
+  for key in letters + ["left", "right", "home", "end", "escape", "delete", "backspace"] {
+    tab.press_in(css("[role=tab][aria-selected=true]"), key)
+    undo_if_offered(tab)
+    expect (key, signs_of_work(tab)) == (key, before)
+  }
+}
+
+test "no change to the pipette or the mutations is lost to another experiment" {
+  set_time_limit(5m)
+  tab = open_panels()
+  for control in ["Only Sky", "Common", "They can change the growth rate"] {
+    tab.click("Obstacles")
+    tab.click(control)
+    before =
+      (tab.texts(css(".portion, .mutations [aria-pressed=true]")), tab.count(css(":checked")))
+    tab.click("Empty dish")
+    undo_if_offered(tab)
+    expect (tab.texts(css(".portion, .mutations [aria-pressed=true]")), tab.count(css(":checked")))
+      == before
+    tab.click("Empty dish")
+    wait(31s)
+  }
+}
