@@ -113,3 +113,35 @@ test "no change to the pipette or the mutations is lost to another experiment" {
     wait(31s)
   }
 }
+
+test "Undo brings back the chart and the layout, and can itself be undone" {
+  set_time_limit(5m)
+  tab = open_panels()
+  tab.click("Empty dish")
+  dab(tab, "Yeast")
+  wait(2s)
+  tab.click("Pause")
+  chart = tab.attribute(css(".chart polygon:first-child"), "points")
+  tab.click("Obstacles")
+  dab(tab, "Food")
+  with_food = signs_of_work(tab)
+
+  tab.click("Undo")
+  expect tab.attribute(css(".chart polygon:first-child"), "points") == chart
+  tab.click("Run again")
+  expect 80 < figure(tab, "#cells") < 160 and tab.count(css(".run")) == 1
+
+  expect tab.has_text(css(".toast"), "“Obstacles”")
+  tab.click("Undo")
+  expect signs_of_work(tab) == with_food
+}
+
+test "looking through the experiments offers no Undo, and nor does trying a new mix" {
+  set_time_limit(5m)
+  tab = open_panels()
+  for button in ["One cell", "Rich food", "Only Sky", "Start over with this mix"] {
+    tab.click(button)
+  }
+
+  expect tab.count(css(".toast")) == 0
+}

@@ -1,9 +1,12 @@
 // The dish that's on the bench, and how it was set up.
+import router
+import widgets/toasts
+import ../lab/census { Census }
 import ../lab/culture { Culture }
 import ../lab/experiments { Experiment }
 import ../lab/marks { Mark }
 import ./notebook
-import ./pipette
+import ./pipette { Setting }
 import ./tracer
 
 pub var experiment = Experiment.luck
@@ -14,18 +17,22 @@ pub var dish_number = 0
 
 // The experiment's marks, and then those that the person has added.
 var layout: List<Mark> = []
+var has_own_marks = false
+
+live has_marks_or_results = @has_own_marks or not notebook.earlier_runs.is_empty()
+live has_own_setting = pipette.setting != Setting.of(@experiment)
+pub live has_work = @has_marks_or_results or @has_own_setting
 
 const ticks_per_count = 20
 
-pub fn choose(chosen: Experiment) {
-  @experiment = chosen
-  pipette.load(chosen)
-  start_over()
-}
+pub fn choose(chosen: Experiment) { set_up(chosen, Setting.of(chosen)) }
 
 // Sets the experiment up from scratch, with whatever is in the pipette.
-pub fn start_over() {
-  @layout = @experiment.layout(pipette.contents)
+pub fn start_over() { set_up(@experiment, pipette.setting) }
+
+fn set_up(chosen: Experiment, setting: Setting) {
+  switch_to(chosen, setting)
+  (@layout, @has_own_marks) = (chosen.layout(setting.contents), false)
   notebook.clear()
   pour()
 }
@@ -39,7 +46,11 @@ pub fn run_again() {
 fn pour() {
   var fresh = Culture(Random.below(1 << 40))
   for mark in @layout { mark.apply(edit fresh) }
-  @current = fresh
+  put_on_bench(fresh)
+}
+
+fn put_on_bench(take next: Culture) {
+  @current = next
   @dish_number += 1
   tracer.clear()
   notebook.record(@current.dish)
@@ -47,6 +58,7 @@ fn pour() {
 
 pub fn add(mark: Mark) {
   @layout.push(mark)
+  @has_own_marks = true
   mark.apply(edit @current)
   notebook.record(@current.dish)
 }
@@ -55,4 +67,51 @@ pub fn tick() {
   if notebook.latest.is_over() { return }
   @current.tick(pipette.mutating)
   if @current.dish.clock % ticks_per_count == 0 { notebook.record(@current.dish) }
+}
+
+// ## Keeping a person's work
+
+data Work {
+  experiment: Experiment,
+  setting: Setting,
+  layout: List<Mark>,
+  has_own_marks: Bool,
+  grown: Culture,
+  history: List<Census>,
+  earlier_runs: List<Census>,
+}
+
+// Call this before replacing the layout or the notebook, so that they can be brought back.
+fn switch_to(chosen: Experiment, setting: Setting) {
+  if @has_marks_or_results or (@has_own_setting and setting != pipette.setting) {
+    offer_undo(Work {
+      experiment: @experiment,
+      setting: pipette.setting,
+      layout: @layout,
+      has_own_marks: @has_own_marks,
+      grown: @current,
+      history: notebook.history,
+      earlier_runs: notebook.earlier_runs,
+    })
+  }
+
+  @experiment = chosen
+  pipette.load(setting)
+}
+
+action offer_undo(cleared: Work) {
+  overlap if running
+
+  notice = "Your work in “{cleared.experiment.title}” was cleared."
+  if not await toasts.show_with_button(notice, "Undo", duration: 30s) { return }
+  switch_to(cleared.experiment, cleared.setting)
+  (@layout, @has_own_marks) = (cleared.layout, cleared.has_own_marks)
+  notebook.restore(cleared.history, cleared.earlier_runs)
+  put_on_bench(cleared.grown)
+}
+
+task warn_before_leaving {
+  run while @has_work or offer_undo.running
+
+  await router.ask_before_leaving("Leave, and lose your work?")
 }

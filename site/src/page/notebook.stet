@@ -7,10 +7,8 @@ pub var latest = Census {}
 // The edge at each count of this run.
 pub var history: List<Census> = []
 
-// How the last few runs of this layout ended, newest first.
+// How the earlier runs of this layout ended, newest first.
 pub var earlier_runs: List<Census> = []
-
-const most_runs = 6
 
 pub fn record(plate: Dish) {
   @latest = Census.of(plate)
@@ -20,8 +18,11 @@ pub fn record(plate: Dish) {
 
 pub fn turn_page() {
   if @history.last() is some(outcome) and outcome.clock > 0 { @earlier_runs.insert(0, outcome) }
-  if @earlier_runs.size > most_runs { @earlier_runs.truncate(most_runs) }
   @history = []
 }
 
-pub fn clear() { (@history, @earlier_runs) = ([], []) }
+pub fn clear() { restore([], []) }
+
+pub fn restore(take counts: List<Census>, take outcomes: List<Census>) {
+  (@history, @earlier_runs) = (counts, outcomes)
+}

@@ -8,9 +8,15 @@ import ./bench
 pub var contents = Mix.even()
 pub var mutating = Mutagen {}
 
-pub fn load(experiment: Experiment) {
-  (@contents, @mutating) = (experiment.mix(), experiment.mutagen())
+pub data Setting { contents: Mix, mutating: Mutagen }
+
+pub fn Setting.of(experiment: Experiment) -> Setting {
+  Setting { contents: experiment.mix(), mutating: experiment.mutagen() }
 }
+
+pub live setting = Setting { contents: @contents, mutating: @mutating }
+
+pub fn load(next: Setting) { (@contents, @mutating) = (next.contents, next.mutating) }
 
 fn keep_only(kept: Int) {
   for place, edit portion in @contents.portions {

@@ -12,6 +12,12 @@ const head_start_hours = 18
 
 pub fn end() { @is_touring = false }
 
+// A screen reader's clicks may come with no press of a key or the pointer.
+task give_way {
+  await until bench.has_work
+  end()
+}
+
 task open {
   bench.choose(:luck)
   for _ in 0..head_start_hours * culture.ticks_per_hour { bench.tick() }
