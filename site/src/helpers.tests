@@ -65,6 +65,14 @@ pub fn drag(tab: BrowserTab, from: (F64, F64), to: (F64, F64)) {
   tab.pointer_up()
 }
 
+// An arrow key moves five cell widths.
+pub fn walk(tab: BrowserTab, from: (F64, F64), to: (F64, F64)) {
+  (across, down) = (to.0 - from.0, to.1 - from.1)
+  for (key, distance) in [("left", -across), ("right", across), ("up", -down), ("down", down)] {
+    for _ in 0..(distance / 5.0).to_int_clamped(0, 99) { tab.press(key) }
+  }
+}
+
 pub fn color_at(tab: BrowserTab, x: F64, y: F64) -> TestColor {
   (across, down) = pixel_of(tab, x, y)
   tab.color_at(css("#dish"), across, down)

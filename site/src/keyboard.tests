@@ -1,7 +1,7 @@
 // Whatever a mouse can do or find out, a keyboard can too.
-import test_tabs { BrowserTab, css, role, wait }
+import test_tabs { css, role, wait }
 import ./helpers {
-  color_at, drag, figure, grow, is_agar, is_wall, look, open_lab, open_panels, through_microscope,
+  color_at, drag, figure, grow, is_agar, is_wall, look, open_lab, open_panels, through_microscope, walk,
 }
 import ./lab/tools { Tool }
 
@@ -16,14 +16,6 @@ test "the keys alone can touch two cells, and find where their lines meet" {
   for key in ["enter", "left", "left", "space"] { tab.press(key) }
   expect tab.count(css(".touched")) == 2
   expect tab.has_text(css(".story"), "most recent common ancestor")
-}
-
-// An arrow key moves five cell widths.
-fn walk(tab: BrowserTab, from: (F64, F64), to: (F64, F64)) {
-  (across, down) = (to.0 - from.0, to.1 - from.1)
-  for (key, distance) in [("left", -across), ("right", across), ("up", -down), ("down", down)] {
-    for _ in 0..(distance / 5.0).to_int_clamped(0, 99) { tab.press(key) }
-  }
 }
 
 // Taps and drags every tool, and gives the walls that show, the food and the number of cells.

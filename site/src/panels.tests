@@ -1,6 +1,6 @@
 // These tests read the page's words and figures, which need no GPU.
-import test_tabs { becomes_true, css, role, wait }
-import ./helpers { figure, open_panels, percents }
+import test_tabs { BrowserTab, becomes_true, css, role, wait }
+import ./helpers { figure, open_panels, percents, walk }
 
 with test_tabs
 
@@ -91,6 +91,28 @@ test "running again keeps the last result, and has different luck" {
   expect tab.count(css(".run")) == 2
   tab.click("Pure luck")
   expect tab.count(css(".run")) == 0
+}
+
+// A dab in the center of an empty dish, with a square of walls round it.
+fn build_pen(tab: BrowserTab) {
+  for button in ["Empty dish", "Yeast"] { tab.click(button) }
+  tab.press_in(css("#dish"), "0")
+  for key in ["space", "3"] { tab.press(key) }
+  walk(tab, (0.0, 0.0), (20.0, 20.0))
+  tab.key_down("space")
+  walk(tab, (20.0, 20.0), (-20.0, -20.0))
+  walk(tab, (-20.0, -20.0), (20.0, 20.0))
+  tab.key_up("space")
+}
+
+test "a colony that was walled in has no winner among the earlier runs" {
+  set_time_limit(5m)
+  tab = open_panels()
+  build_pen(tab)
+  wait(20s)
+  expect percents(tab) == [0, 0, 0, 0, 0] and figure(tab, "#cells") > 1000
+  tab.click("Run again")
+  expect tab.attribute(css(".run"), "aria-label") == "Coral 0%, Gold 0%, Mint 0%, Sky 0%, Violet 0%"
 }
 
 test "left alone, the page shows the survivors and moves on" {
