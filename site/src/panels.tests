@@ -115,6 +115,22 @@ test "a colony that was walled in has no winner among the earlier runs" {
   expect tab.attribute(css(".run"), "aria-label") == "Coral 0%, Gold 0%, Mint 0%, Sky 0%, Violet 0%"
 }
 
+test "whenever a run is stopped, its result is the hour and the shares that were showing" {
+  set_time_limit(5m)
+  tab = open_panels()
+  build_pen(tab)
+  tab.click("4×")
+
+  // These go from the first births to well after the last.
+  for quarters in 1..=16 {
+    wait(250ms * quarters)
+    showing = (tab.texts(css(".legend li")).join(", "), "{figure(tab, "#hour")} h")
+    tab.click("Run again")
+    kept = tab.attribute(css(".run:first-of-type"), "aria-label") else "none"
+    expect (kept, tab.texts(css(".run > small"))[0]) == showing
+  }
+}
+
 test "left alone, the page shows the survivors and moves on" {
   set_time_limit(5m)
   tab = open_panels()
