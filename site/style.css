@@ -55,7 +55,8 @@ h2 { margin: 0; font-size: 0.7rem; font-weight: 600; letter-spacing: 0.09em; tex
 
 .panel .runs { flex: none; gap: 0.2rem; max-height: 9.5rem; overflow-y: auto; scrollbar-width: thin; }
 .run { display: grid; grid-template-columns: 1fr 2.5rem; align-items: center; text-align: right; outline-offset: -2px; }
-.run div { display: flex; height: 0.7rem; border-radius: 0.2rem; overflow: hidden; }
+.run div { display: flex; border-radius: 0.2rem; overflow: hidden; }
+.run span { height: 0.7rem; }
 
 .touched b { display: inline-block; width: 1.5em; border-radius: 50%; text-align: center; color: #0a0e16; background: white; }
 .story, .shares p { color: #c3cddd; }

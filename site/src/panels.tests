@@ -113,6 +113,7 @@ test "a colony that was walled in has no winner among the earlier runs" {
   expect percents(tab) == [0, 0, 0, 0, 0] and figure(tab, "#cells") > 1000
   tab.click("Run again")
   expect tab.attribute(css(".run"), "aria-label") == "Coral 0%, Gold 0%, Mint 0%, Sky 0%, Violet 0%"
+  expect tab.has_text(css(".run"), "Walled in")
 }
 
 test "whenever a run is stopped, its result is the hour and the shares that were showing" {

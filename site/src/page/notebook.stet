@@ -17,7 +17,7 @@ pub fn record(plate: Dish) {
 }
 
 pub fn turn_page() {
-  if @history.last() is some(outcome) and outcome.clock > 0 { @earlier_runs.insert(0, outcome) }
+  if @latest.clock > 0 { @earlier_runs.insert(0, @latest) }
   @history = []
 }
 

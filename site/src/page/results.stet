@@ -55,6 +55,7 @@ pub view EarlierRuns() {
         data-tip={words.shares(outcome)}
       >
         <div>
+          if outcome.edge.total() == 0 { <small>"Walled in, with no edge left"</small> }
           for dye in Dye.all {
             <span
               style.width="{outcome.edge.percent(dye)}%"
