@@ -1,0 +1,37 @@
+// What the yeast tool puts in the dish.
+import test_tabs { BrowserTab, css }
+import ./helpers { figure, open_panels }
+
+with test_tabs
+
+fn open_empty_dish() -> BrowserTab {
+  tab = open_panels()
+  for button in ["Empty dish", "Pause", "Yeast"] { tab.click(button) }
+  tab
+}
+
+// Drags 40 cell widths, in steps of 5 that are halved by each zoom.
+fn streak(tab: BrowserTab, zooms: Int = 0) {
+  tab.press_in(css("#dish"), "0")
+  for _ in 0..zooms { tab.press("+") }
+  tab.key_down("space")
+  for _ in 0..8 << zooms { tab.press("right") }
+  tab.key_up("space")
+}
+
+// It covers 971 sites, and half of them should get a founder, give or take 16.
+test "a slow streak is as dense as a dab" {
+  set_time_limit(5m)
+  tab = open_empty_dish()
+  streak(tab, zooms: 2)
+  expect 420 < figure(tab, "#cells") < 550
+}
+
+test "a streak from an empty pipette is explained once, as a tap is" {
+  set_time_limit(5m)
+  tab = open_empty_dish()
+  tab.click("Only Sky")
+  tab.type("Sky parts", "0")
+  streak(tab)
+  expect tab.count(css(".toast")) == 1 and tab.has_text(css(".toast"), "The pipette is empty.")
+}
