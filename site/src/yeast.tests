@@ -20,10 +20,12 @@ fn streak(tab: BrowserTab, zooms: Int = 0) {
 }
 
 // It covers 971 sites, and half of them should get a founder, give or take 16.
-test "a slow streak is as dense as a dab" {
+test "a streak is as dense as a dab at any speed, and in the next run too" {
   set_time_limit(5m)
   tab = open_empty_dish()
-  streak(tab, zooms: 2)
+  streak(tab, zooms: each(0..=4))
+  expect 420 < figure(tab, "#cells") < 550
+  tab.click("Run again")
   expect 420 < figure(tab, "#cells") < 550
 }
 
