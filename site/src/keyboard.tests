@@ -1,7 +1,8 @@
 // Whatever a mouse can do or find out, a keyboard can too.
 import test_tabs { css, role, wait }
 import ./helpers {
-  color_at, drag, figure, grow, is_agar, is_wall, look, open_lab, open_panels, through_microscope, walk,
+  color_at, drag, figure, grow, is_agar, is_wall, look, open_lab, open_panels, through_microscope,
+  walk,
 }
 import ./lab/tools { Tool }
 
@@ -57,7 +58,8 @@ test "every tool builds the same by keys as by the pointer" {
 
   // Which sites get a founder is luck, and the pointer is only as exact as a pixel.
   (keyed_walls, keyed_food, keyed_cells) = built_with_every_tool(by_keys: true)
-  expect keyed_walls == walls and (keyed_food - food).abs() < 100 and keyed_cells > 300
+  expect keyed_walls == walls and (keyed_food - food).abs() < 100
+  expect (keyed_cells - cells).abs() < 100
 }
 
 test "every tooltip shows for the Tab key" {

@@ -21,9 +21,16 @@ pub fn Stroke.dot(at: Vec2, radius: F32) -> Stroke { Stroke { from: at, to: at, 
 
 pub fn Stroke.sites(self) -> List<Site> { plane.sites_along(@from, @to, @radius) }
 
-// A gate is a wall with a gap in its middle. A wipe leaves plain agar.
+// Those that the brush didn't already cover as it set off.
+fn Stroke.fresh_sites(self) -> List<Site> {
+  @sites().filter(site => (plane.position(site) - @from).length() > @radius)
+}
+
+// A streak goes on from the end of a drop or another streak. A gate is a wall with a gap in its
+// middle. A wipe leaves plain agar.
 pub type Mark =
   | drop(Stroke, Mix)
+  | streak(Stroke, Mix)
   | lone_cell(Site, Mix)
   | wall(Stroke)
   | gate(Stroke)
@@ -33,6 +40,7 @@ pub type Mark =
 pub fn Mark.apply(self, edit target: Culture) {
   match self {
     :drop(stroke, pipette) => target.inoculate(stroke.sites(), pipette, drop_density)
+    :streak(stroke, pipette) => target.inoculate(stroke.fresh_sites(), pipette, drop_density)
     :lone_cell(site, pipette) => target.inoculate([site], pipette, 1.0)
     :wall(stroke) => target.set_walls(stroke.sites(), true)
     :gate(stroke) => {

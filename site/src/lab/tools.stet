@@ -26,10 +26,12 @@ pub fn Tool.stroke(self, from: Vec2, to: Vec2) -> Stroke {
   }
 }
 
-pub fn Tool.mark(self, from: Vec2, to: Vec2, pipette: Mix) -> Mark? {
+// A drag is made of many short strokes, and each but the first `goes_on` from the one before.
+pub fn Tool.mark(self, from: Vec2, to: Vec2, pipette: Mix, goes_on: Bool = false) -> Mark? {
   stroke = @stroke(from, to)
   match self {
     :trace => none
+    :yeast if goes_on => :streak(stroke, pipette)
     :yeast => :drop(stroke, pipette)
     :wall => :wall(stroke)
     :gate => :gate(stroke)
@@ -38,12 +40,18 @@ pub fn Tool.mark(self, from: Vec2, to: Vec2, pipette: Mix) -> Mark? {
   }
 }
 
+// Why the tool would do nothing anywhere, or none if it's ready.
+pub fn Tool.shortage(self, pipette: Mix) -> Text? {
+  if self is :yeast and pipette.total() == 0 {
+    "The pipette is empty. Give a color some parts."
+  } else {
+    none
+  }
+}
+
 // Why a tap here would do nothing, or none if it would work.
 pub fn Tool.refusal(self, at: Vec2, plate: Dish, pipette: Mix) -> Text? {
-  if self is :yeast and pipette.total() == 0 {
-    return "The pipette is empty. Give a color some parts."
-  }
-
+  if @shortage(pipette) is some(reason) { return reason }
   under = @stroke(at, at).sites().map(site => plate.ground[site])
   has_room = under.has(:open) or (self is not :yeast and under.has(:wall))
   if has_room {

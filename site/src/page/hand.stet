@@ -91,8 +91,14 @@ pub fn tap(at: Vec2) {
 }
 
 pub fn drag(from: Vec2, to: Vec2) {
-  @drag_start = @drag_start else from
-  if @tool is not :gate and from != to { use_tool(from, to) }
+  if from == to { return }
+  goes_on = is_dragging()
+  if not goes_on { @drag_start = from }
+  if @tool.shortage(pipette.contents) is some(reason) {
+    if not goes_on { toasts.show(reason) }
+  } else if @tool is not :gate {
+    use_tool(from, to, goes_on: goes_on)
+  }
 }
 
 // A gate is straight, so it's only built once both of its ends are known.
@@ -103,8 +109,8 @@ pub fn end_drag(at: Vec2) {
 pub fn cancel_drag() { @drag_start = none }
 pub fn is_dragging() -> Bool { @drag_start is not none }
 
-fn use_tool(from: Vec2, to: Vec2) {
-  if @tool.mark(from, to, pipette.contents) is some(mark) { bench.add(mark) }
+fn use_tool(from: Vec2, to: Vec2, goes_on: Bool = false) {
+  if @tool.mark(from, to, pipette.contents, goes_on: goes_on) is some(mark) { bench.add(mark) }
 }
 
 // What the tool would cover if it were used now.
