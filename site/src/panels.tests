@@ -162,6 +162,22 @@ test "keys pick a tool, pause and run again" {
   expect figure(tab, "#hour") == 0 and tab.count(css(".run")) == 1
 }
 
+test "a key that's held down acts once" {
+  set_time_limit(5m)
+  tab = open_panels()
+  for key in ["r", "p"] {
+    tab.key_down(key)
+    for _ in 0..3 {
+      wait(500ms)
+      tab.key_repeat(key)
+    }
+
+    tab.key_up(key)
+  }
+
+  expect tab.count(css(".run")) == 1 and tab.is_visible("Play")
+}
+
 test "no run of clicks makes the page panic" {
   set_time_limit(5m)
   expect open_panels().run_random_steps(40) succeeds
