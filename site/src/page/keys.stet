@@ -28,6 +28,7 @@ fn commands() -> List<Command<Action>> {
 
 pub fn press(event: KeyEvent) {
   chosen = @listener.press(event, commands()) else return
+  if event.repeat { return }
   match chosen {
     :pick_up(tool) => hand.pick_up(tool)
     :pause => incubator.toggle_pause()
