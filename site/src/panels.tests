@@ -143,6 +143,19 @@ test "left alone, the page shows the survivors and moves on" {
   expect not tab.is_checked("Show all surviving lines")
 }
 
+test "a new dish isn't left dark by a tour that was interrupted, but is by the person's own choice" {
+  set_time_limit(5m)
+  tab = open_panels()
+  expect becomes_true(60s, () => tab.is_checked("Show all surviving lines"))
+  button = each("Narrow gates", "Run again")
+  tab.click(button)
+  expect not tab.is_checked("Show all surviving lines")
+
+  tab.click("Show all surviving lines")
+  tab.click(button)
+  expect tab.is_checked("Show all surviving lines")
+}
+
 test "once it's been touched, a full dish stays, and its clock stops" {
   set_time_limit(5m)
   tab = open_panels()
