@@ -29,11 +29,20 @@ task move_on {
   loop {
     await until notebook.latest.is_over()
     await sleep(3s)
-    tracer.show_survivors(true)
+    show_survivors_of_this_dish()
     await sleep(7s)
-    tracer.show_survivors(false)
     bench.choose(after(bench.experiment))
   }
+}
+
+// This outlives the tour, so that someone who interrupts it doesn't find every later dish dark.
+action show_survivors_of_this_dish() {
+  restart if running
+
+  shown = bench.dish_number
+  tracer.show_survivors(true)
+  await until bench.dish_number != shown
+  tracer.show_survivors(false)
 }
 
 // The empty dish is last, and has nothing to watch.
