@@ -175,6 +175,22 @@ test "a line has as many generations when its founder is touched too, and a new 
   expect tab.count(css(".tag")) == 0 and tab.has_text(css(".story"), "Touch any cell")
 }
 
+fn are_tags_apart(tab: BrowserTab) -> Bool {
+  tags = tab.bounding_boxes(css(".tag span"))
+  tags.all(tag => tags.count(other => other.overlaps(tag)) == 1)
+}
+
+test "no tag hides another" {
+  set_time_limit(12m)
+  tab = open_lab()
+  tab.click("One cell")
+  grow(tab, hours: 24)
+  touch(tab, 30, 0)
+  touch(tab, 0, 0)
+  wait(2s)
+  expect tab.count(css(".tag")) == 4 and are_tags_apart(tab)
+}
+
 test "mutants of one blue cell show as other shades" {
   set_time_limit(12m)
   tab = open_lab()
