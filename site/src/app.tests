@@ -185,10 +185,18 @@ test "no tag hides another" {
   tab = open_lab()
   tab.click("One cell")
   grow(tab, hours: 24)
-  touch(tab, 30, 0)
-  touch(tab, 0, 0)
-  wait(2s)
-  expect tab.count(css(".tag")) == 4 and are_tags_apart(tab)
+  tab.click("Pause")
+
+  // These are kin that are far and near, and the founder itself.
+  places = [(0.0, 0.0), (3.0, 0.0), (0.0, -8.0), (30.0, 0.0), (30.0, 3.0)]
+  for k, a in places {
+    for b in places[..k] {
+      touch(tab, a.0, a.1)
+      touch(tab, b.0, b.1)
+      wait(2s)
+      expect tab.count(css(".tag")) == 4 and are_tags_apart(tab)
+    }
+  }
 }
 
 test "mutants of one blue cell show as other shades" {
