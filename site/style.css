@@ -74,12 +74,9 @@ h2 { margin: 0; font-size: 0.7rem; font-weight: 600; letter-spacing: 0.09em; tex
 
 /* A tag is a point on its cell, with the words floating beside it. */
 .tag { position: absolute; width: 2px; height: 2px; margin: -1px; pointer-events: none; }
-.tag span { position: absolute; translate: -50% calc(-100% - 8px); padding: 0 0.5em; border-radius: 1em; font-size: 0.75rem; font-weight: 600; white-space: nowrap; color: #0a0e16; background: white; box-shadow: 0 1px 6px #000a; }
-.tag.meeting span { translate: -50% calc(-100% - 12px); background: #fff3cb; }
-.tag.meeting.beside span { translate: 13px -50%; }
-.tag.founder span { translate: -50% 10px; font-weight: 400; color: white; background: #0a0e16d0; }
-.tag.founder:has(+ .founder) span { translate: -100% 8px; }
-.tag.founder + .founder span { translate: 0 8px; }
+.tag span { position: absolute; margin: 1px; border-radius: 1em; font-size: 12px; font-weight: 600; text-align: center; white-space: nowrap; color: #0a0e16; background: white; box-shadow: 0 1px 6px #000a; }
+.tag.meeting span { background: #fff3cb; }
+.tag.founder span { font-weight: 400; color: white; background: #0a0e16d0; }
 
 @media (max-height: 820px) {
   .panel { gap: 0.75rem; padding-block: 0.75rem; }

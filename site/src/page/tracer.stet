@@ -5,6 +5,7 @@ import ../lab/plane
 import ../rules/pedigree { Cell, CellId }
 import ./bench
 import ./framing { Framing }
+import ./tags { Kind, Tag, Way }
 import ./words
 
 var touched: List<CellId> = []
@@ -56,20 +57,42 @@ pub view Kinship() {
 }
 
 pub view Tags(frame: Framing) {
-  for place, cell in @traced.touched() key place {
-    <Tag frame={frame} cell={cell}>{words.letters[place]}</Tag>
+  live shown = tags_of(@traced, frame, @progress == 1)
+  live boxes = tags.lay_out(@shown)
+
+  for place, tag in @shown key place {
+    box = @boxes[place]
+    <div class="tag {tag.kind.name}" style.left="{tag.x}px" style.top="{tag.y}px">
+      <span
+        style.left="{box.left - tag.x}px"
+        style.top="{box.top - tag.y}px"
+        style.width="{box.width}px"
+        style.line-height="{box.height}px"
+      >
+        {tag.text}
+      </span>
+    </div>
   }
-  if @progress == 1 {
-    from_the_left = @traced.founders().sorted_by(founder => plane.position(founder.site).x)
-    for place, cell in from_the_left key place {
-      <Tag frame={frame} cell={cell} class="founder">"founder"</Tag>
-    }
-    if @traced.meeting is some(cell) {
-      <Tag frame={frame} cell={cell} class="meeting" class.beside={is_upright(@traced)}>
-        "lines meet"
-      </Tag>
-    }
+}
+
+// The far ends of the lines get their tags once the lines have reached them.
+fn tags_of(lines: Trace, frame: Framing, is_unrolled: Bool) -> List<Tag> {
+  var all = List<Tag>()
+  for place, cell in lines.touched() {
+    all.push(tag_on(cell, frame, :letter, words.letters[place], :above))
   }
+
+  if not is_unrolled { return all }
+  if lines.meeting is some(cell) {
+    all.push(tag_on(cell, frame, :meeting, "lines meet", if is_upright(lines) { :right } else { :above }))
+  }
+
+  all + lines.founders().map(cell => tag_on(cell, frame, :founder, "founder", :below))
+}
+
+fn tag_on(cell: Cell, frame: Framing, kind: Kind, text: Str, prefers: Way) -> Tag {
+  (x, y) = frame.pixel_of(plane.position(cell.site))
+  Tag { kind, text, x: x.round().to_int_clamped(), y: y.round().to_int_clamped(), prefers }
 }
 
 // The meeting's tag goes beside lines that run up and down, so that it doesn't hide them.
@@ -78,10 +101,4 @@ fn is_upright(lines: Trace) -> Bool {
   to = lines.touched().first() else return false
   course = (plane.position(to.site) - plane.position(from.site)).abs()
   course.y >= course.x
-}
-
-view Tag(frame: Framing, cell: Cell, children: view(), ...div) {
-  live at = frame.pixel_of(plane.position(cell.site))
-
-  <div class="tag" style.left="{@at.0}px" style.top="{@at.1}px" ...><span>children()</span></div>
 }

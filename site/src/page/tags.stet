@@ -1,0 +1,66 @@
+// Where the words that name a traced cell go, so that none hides another. Lengths are in pixels.
+
+pub data Box { left: Int, top: Int, width: Int, height: Int }
+
+pub table Kind | width: Int {
+  letter       | 20
+  meeting      | 74
+  founder      | 56
+}
+
+pub type Way = above | right | below | left
+
+// A tag is pinned to the point (x, y), and goes the way that it `prefers` if there's room.
+pub data Tag { kind: Kind, text: Text, x: Int, y: Int, prefers: Way }
+
+const height = 18
+const gap = 10
+
+// Each tag's box. Earlier tags get the first choice.
+pub fn lay_out(tags: [Tag]) -> List<Box> {
+  claim result.size == tags.size
+  claim every k, box in result { box.width == tags[k].kind.width and box.height == height }
+  claim every later in 0..result.size {
+    every earlier in 0..later { are_apart(result[earlier], result[later]) }
+  }
+
+  dots = tags.map(tag => Box { left: tag.x - 5, top: tag.y - 5, width: 10, height: 10 })
+  var boxes = List<Box>()
+  for tag in tags { boxes.push(nearest_room(tag, boxes + dots)) }
+  boxes
+}
+
+fn nearest_room(tag: Tag, taken: [Box]) -> Box {
+  var distance = gap
+  loop {
+    for way in [tag.prefers, :above, :right, :below, :left] {
+      box = tag.box(way, distance)
+      if taken.all(other => are_apart(other, box)) { return box }
+    }
+
+    distance += gap
+  }
+}
+
+fn Tag.box(self, way: Way, distance: Int) -> Box {
+  (left, top) = match way {
+    :above => (@x - @kind.width / 2, @y - distance - height)
+    :right => (@x + distance, @y - height / 2)
+    :below => (@x - @kind.width / 2, @y + distance)
+    :left => (@x - distance - @kind.width, @y - height / 2)
+  }
+
+  Box { left, top, width: @kind.width, height }
+}
+
+fn are_apart(a: Box, b: Box) -> Bool {
+  a.left + a.width < b.left
+    or b.left + b.width < a.left
+    or a.top + a.height < b.top
+    or b.top + b.height < a.top
+}
+
+test "a tag goes the way that it prefers, or else another way" {
+  tag = Tag { kind: :letter, text: "A", x: 100, y: 100, prefers: :above }
+  expect lay_out([tag, tag]).map(box => (box.left, box.top)) == [(90, 72), (110, 91)]
+}
