@@ -53,7 +53,7 @@ h2 { margin: 0; font-size: 0.7rem; font-weight: 600; letter-spacing: 0.09em; tex
 .legend li { margin: 0; padding-top: 0.2rem; border-top: 3px solid; font-variant-numeric: tabular-nums; }
 .legend small { display: block; }
 
-.panel .runs { flex: none; gap: 0.2rem; max-height: 9.5rem; overflow-y: auto; scrollbar-width: thin; }
+.panel .runs { flex: none; gap: 0.2rem; max-height: 10.2rem; overflow-y: auto; scrollbar-width: thin; }
 .run { display: grid; grid-template-columns: 1fr 2.5rem; align-items: center; text-align: right; outline-offset: -2px; }
 .run div { display: flex; border-radius: 0.2rem; overflow: hidden; }
 .run span { height: 0.7rem; }
@@ -77,6 +77,11 @@ h2 { margin: 0; font-size: 0.7rem; font-weight: 600; letter-spacing: 0.09em; tex
 .tag span { position: absolute; margin: 1px; border-radius: 1em; font-size: 12px; font-weight: 600; text-align: center; white-space: nowrap; color: #0a0e16; background: white; box-shadow: 0 1px 6px #000a; }
 .tag.meeting span { background: #fff3cb; }
 .tag.founder span { font-weight: 400; color: white; background: #0a0e16d0; }
+
+/* In their usual corner, toasts would cover the zoom buttons and the microscope. */
+@media (min-width: 961px) {
+  .toasts { --toasts-inset: auto auto 1rem 19.5rem; }
+}
 
 @media (max-height: 820px) {
   .panel { gap: 0.75rem; padding-block: 0.75rem; }

@@ -145,3 +145,12 @@ test "looking through the experiments offers no Undo, and nor does trying a new 
 
   expect tab.count(css(".toast")) == 0
 }
+
+test "the offer of Undo leaves the zoom buttons clear" {
+  set_time_limit(5m)
+  tab = open_panels()
+  for button in ["Only Sky", "Empty dish"] { tab.click(button) }
+  for button in ["Zoom in", "Show all"] {
+    expect not tab.bounding_box(css(".toast")).overlaps(tab.bounding_box(button))
+  }
+}
