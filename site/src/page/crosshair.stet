@@ -28,8 +28,9 @@ pub fn press(event: KeyEvent) {
   if event.ctrl or event.alt or event.meta { return }
   from = hand.hover else @place
   if heading_of(event.key) is some(heading) {
-    to = (from + heading * (stride / F32(hand.frame.zoom.scale)))
-      .map(along => along.clamp(-farthest, farthest))
+    to = (from + heading * (stride / F32(hand.frame.zoom.scale))).map(
+      along => along.clamp(-farthest, farthest)
+    )
     if @is_held { hand.drag(from, to) }
     move_to(to)
   } else if is_button(event.key) {

@@ -24,18 +24,19 @@ pub fn lay_out(tags: [Tag]) -> List<Box> {
     every earlier in 0..later { are_apart(result[earlier], result[later]) }
   }
 
+  // A tag keeps off the traced cells too.
   dots = tags.map(tag => Box { left: tag.x - 5, top: tag.y - 5, width: 10, height: 10 })
   var boxes = List<Box>()
-  for tag in tags { boxes.push(nearest_room(tag, boxes + dots)) }
+  for tag in tags { boxes.push(nearest_room(tag, boxes, dots)) }
   boxes
 }
 
-fn nearest_room(tag: Tag, taken: [Box]) -> Box {
+fn nearest_room(tag: Tag, boxes: [Box], dots: [Box]) -> Box {
   var distance = gap
   loop {
     for way in [tag.prefers, :above, :right, :below, :left] {
       box = tag.box(way, distance)
-      if taken.all(other => are_apart(other, box)) { return box }
+      if box.is_clear_of(boxes) and box.is_clear_of(dots) { return box }
     }
 
     distance += gap
@@ -52,6 +53,8 @@ fn Tag.box(self, way: Way, distance: Int) -> Box {
 
   Box { left, top, width: @kind.width, height }
 }
+
+fn Box.is_clear_of(self, others: [Box]) -> Bool { others.all(other => are_apart(other, self)) }
 
 fn are_apart(a: Box, b: Box) -> Bool {
   a.left + a.width < b.left

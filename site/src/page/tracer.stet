@@ -50,7 +50,12 @@ pub view Kinship() {
     }
     <p class="story" role="status">{words.kinship(@traced)}</p>
     <label>
-      <input type="checkbox" role="switch" data-tip="Light only the ancestors of the edge" checked={edit @shows_survivors}/>
+      <input
+        type="checkbox"
+        role="switch"
+        data-tip="Light only the ancestors of the edge"
+        checked={edit @shows_survivors}
+      />
       "Show all surviving lines"
     </label>
   </section>
@@ -84,7 +89,9 @@ fn tags_of(lines: Trace, frame: Framing, is_unrolled: Bool) -> List<Tag> {
 
   if not is_unrolled { return all }
   if lines.meeting is some(cell) {
-    all.push(tag_on(cell, frame, :meeting, "lines meet", if is_upright(lines) { :right } else { :above }))
+    all.push(
+      tag_on(cell, frame, :meeting, "lines meet", if is_upright(lines) { :right } else { :above })
+    )
   }
 
   all + lines.founders().map(cell => tag_on(cell, frame, :founder, "founder", :below))
