@@ -32,7 +32,28 @@ pub fn Experiment.lesson(self) -> Str {
   }
 }
 
-pub fn Experiment.mix(self) -> Mix { Mix { portions: Dye.all.map(dye => portion_of(self, dye)) } }
+pub fn Experiment.mix(self) -> Mix {
+  claim result.portions.size == Dye.all.size
+  claim every place, portion in result.portions { portion.dye == Dye.all[place] }
+
+  // A class is never shown an advantage and told that it's luck.
+  claim every portion in result.portions {
+    portion.rate == (if self is :advantage and portion.dye is :gold { 115 } else { 100 })
+  }
+
+  claim if self is not :advantage | :mutants {
+    every portion in result.portions { portion.parts == result.portions[0].parts > 0 }
+  }
+
+  // Nor does Gold win by numbers.
+  claim if self is :advantage {
+    every portion in result.portions {
+      portion.dye is :gold or 0 < result.portions[Int(Dye.gold)].parts < portion.parts
+    }
+  }
+
+  Mix { portions: Dye.all.map(dye => portion_of(self, dye)) }
+}
 
 table portion_of(experiment: Experiment, dye: Dye) -> Portion {
   :advantage | :gold => Portion { dye, parts: 5, rate: 115 }
@@ -42,10 +63,14 @@ table portion_of(experiment: Experiment, dye: Dye) -> Portion {
 }
 
 pub fn Experiment.mutagen(self) -> Mutagen {
+  claim result.changes_rate == (self is :mutants)
+
   if self is :mutants { Mutagen { frequency: :common, changes_rate: true } } else { Mutagen {} }
 }
 
 pub fn Experiment.layout(self, pipette: Mix) -> List<Mark> {
+  claim every mark in result { mark.has_no_yeast_but(pipette) }
+
   poured = Mark.wipe(Stroke.dot(Vec2.zero(), plane.dish_radius + 1))
   drop = Mark.drop(Stroke.dot(Vec2.zero(), 28), pipette)
   match self {

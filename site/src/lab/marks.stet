@@ -37,7 +37,17 @@ pub type Mark =
   | food(Stroke)
   | wipe(Stroke)
 
+pub spec fn Mark.has_no_yeast_but(self, pipette: Mix) -> Bool {
+  match self {
+    :drop(_, used) | :streak(_, used) | :lone_cell(_, used) => used == pipette
+    :wall(_) | :gate(_) | :food(_) | :wipe(_) => true
+  }
+}
+
 pub fn Mark.apply(self, edit target: Culture) {
+  claim before Culture.inoculate(_, _, used, _) { @has_no_yeast_but(used) }
+  claim if self is :wall(_) | :gate(_) | :food(_) | :wipe(_) { Culture.inoculate never called }
+
   match self {
     :drop(stroke, pipette) => target.inoculate(stroke.sites(), pipette, drop_density)
     :streak(stroke, pipette) => target.inoculate(stroke.fresh_sites(), pipette, drop_density)

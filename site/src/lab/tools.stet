@@ -28,6 +28,8 @@ pub fn Tool.stroke(self, from: Vec2, to: Vec2) -> Stroke {
 
 // A drag is made of many short strokes, and each but the first `goes_on` from the one before.
 pub fn Tool.mark(self, from: Vec2, to: Vec2, pipette: Mix, goes_on: Bool = false) -> Mark? {
+  claim if result is some(mark) { mark.has_no_yeast_but(pipette) }
+
   stroke = @stroke(from, to)
   match self {
     :trace => none
