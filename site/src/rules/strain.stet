@@ -31,8 +31,8 @@ pub data Mutation { turn: Int, lightness: Int, rate_change: Int }
 pub fn Strain.passed_on(self, mutation: Mutation?) -> Strain {
   claim result.dye == @dye
   claim (result == self) == (mutation is none)
-  claim if mutation is some(change) and slowest <= @rate + change.rate_change <= fastest {
-    result.rate == @rate + change.rate_change
+  claim if mutation is some(change) {
+    result.rate == max(slowest, min(@rate + change.rate_change, fastest))
   }
 
   change = mutation else return self
