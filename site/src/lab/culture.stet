@@ -40,6 +40,17 @@ pub fn Culture.inoculate(edit self, sites: [Site], pipette: Mix, density: F64) {
   claim never uses Dish.add_founder except [Culture.dab]
   claim before Culture.dab(_, site, used) { sites.has(site) and used == pipette }
 
+  // Each site has one toss of the same coin, and is dabbed if it wins.
+  claim if pipette.total() > 0 { Rng.chance.calls.size == sites.size }
+  claim before Rng.chance(_, probability) { identical(probability, density) }
+  claim before Culture.dab(_, site, _) {
+    last Rng.chance returned true and site == sites[Rng.chance.calls.size - 1]
+  }
+
+  claim if succeeds {
+    Culture.dab.calls.size == Rng.chance.calls.count(call => call.result == true)
+  }
+
   if pipette.total() == 0 { return }
   for site in sites {
     if @luck.chance(density) { @dab(site, pipette) }
