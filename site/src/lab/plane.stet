@@ -35,7 +35,7 @@ pub fn sites_along(from: Vec2, to: Vec2, radius: F32) -> List<Site> {
   var sites = List<Site>()
   for row in on_grid(low.y)..=on_grid(high.y) {
     for column in on_grid(low.x)..=on_grid(high.x) {
-      site = lattice.site_at(column, row) else continue
+      site = lattice.site_at(column, row) else panic("both are on the grid")
       if distance_to_segment(position(site), from, to) <= radius { sites.push(site) }
     }
   }
