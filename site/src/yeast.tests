@@ -1,6 +1,6 @@
 // What the yeast tool puts in the dish.
 import test_tabs { BrowserTab, css }
-import ./helpers { figure, open_panels }
+import ./helpers { figure, open_panels, percents }
 
 with test_tabs
 
@@ -36,4 +36,20 @@ test "a streak from an empty pipette is explained once, as a tap is" {
   tab.type("Sky parts", "0")
   streak(tab)
   expect tab.count(css(".toast")) == 1 and tab.has_text(css(".toast"), "The pipette is empty.")
+}
+
+test "a dab and a streak have the mix that was in the pipette, in later runs too" {
+  set_time_limit(5m)
+  tab = open_empty_dish()
+  tab.click("Only Violet")
+  tab.type("Violet growth rate", "85")
+  streak(tab)
+  tab.press("down")
+  tab.press("space")
+  tab.click("Only Coral")
+  for _ in 0..2 {
+    expect percents(tab) == [0, 0, 0, 0, 100]
+    expect tab.texts(css("#pace")) == ["The edge's mean growth rate is 85%."]
+    tab.click("Run again")
+  }
 }
