@@ -23,7 +23,7 @@ pub fn Experiment.lesson(self) -> Str {
   match self {
     :luck => "All five colors grow at the same rate. Luck at the edge still sorts them into wedges, and picks new winners each run."
     :advantage => "Gold starts rare, but divides 15% faster. If it survives its early luck, it curves outward into flares and bulges ahead."
-    :gates => "Whoever reaches a gate first founds everything behind it. A color can vanish here without being any worse."
+    :gates => "Whoever reaches a gate first nearly always founds everything behind it. A color can vanish here without being any worse."
     :obstacles => "Lines that run straight into a pillar end there. Those that graze its sides inherit most of the ground behind it."
     :feast => "Every color grows twice as fast on rich food. These bulges look like an advantage, but they go to whoever was nearest."
     :lane => "In a lane the edge can't get longer, so no wedge is ever safe. Luck alone keeps squeezing families out, all the way to the end."

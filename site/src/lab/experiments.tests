@@ -24,7 +24,7 @@ fn leader(grown: Culture, radius: F32) -> Dye? {
 }
 
 fn families(grown: Culture, radius: F32) -> Int {
-  Set.of(ring_of(grown, radius).map(id => grown.dish.tree.line(id).last())).size
+  Set.of(ring_of(grown, radius).map(id => founder_of(grown, id))).size
 }
 
 test "by luck, every color wins sometimes, and only a few families last" {
@@ -64,6 +64,103 @@ fn percent_true(outcomes: [Bool]) -> Int {
   100 * outcomes.count(outcome => outcome) / outcomes.size
 }
 
+fn cells_around(grown: Culture, point: Vec2, radius: F32) -> List<Size> {
+  plane.sites_around(point, radius).filter_map(site => grown.dish.cell_at(site))
+}
+
+fn founder_of(grown: Culture, id: Size) -> Size {
+  grown.dish.tree.line(id).last() else panic("a line has a cell")
+}
+
+test "gold pulls ahead of the other colors, and keeps widening" {
+  set_time_limit(3m)
+  var shares = List.filled(4, 0.0), is_ahead = List<Bool>()
+  for seed in 0..60 {
+    var grown = run(:advantage, seed, 0)
+    for edit share in shares {
+      grown.grow_for(9)
+      share += census.Census.of(grown.dish).edge.percent(:gold) / 60.0
+    }
+
+    edge = census.edge_of(grown.dish).map(id => grown.dish.tree.cells[id])
+    is_ahead.push(edge.max_by(cell => plane.position(cell.site).length())?.strain.dye == :gold)
+  }
+
+  expect every k in 1..4 { shares[k] > shares[k - 1] + 3.0 }
+  expect percent_true(is_ahead) >= 85
+}
+
+test "the family that reaches a gate first nearly always has all that's just behind it" {
+  set_time_limit(3m)
+  var outcomes = List<Bool>()
+  for seed in 0..30 {
+    grown = run(:gates, seed, 35)
+    for gate in 0..6 {
+      outward = direction(F32(gate) * tau / 6)
+      first =
+        cells_around(grown, outward * (58 - wall_radius), 2).min() else panic("it was reached")
+      behind = cells_around(grown, outward * 72, 8)
+      outcomes.push(
+        behind.size > 100 and behind.all(id => founder_of(grown, id) == founder_of(grown, first))
+      )
+    }
+  }
+
+  expect percent_true(outcomes) >= 85
+}
+
+test "in a lane, families are still being squeezed out in the second half of the race" {
+  set_time_limit(3m)
+  var midway = 0, late = 0
+  for seed in 0..30 {
+    var grown = run(:lane, seed, 42)
+    midway += census.Census.of(grown.dish).families
+    grown.grow_for(42)
+    late += census.Census.of(grown.dish).families
+  }
+
+  expect 100 * late < 80 * midway
+}
+
+// ## Rich food
+
+// Of the cells far along the roads, the percentage whose founder was by the start of that road.
+fn percent_from_nearest(experiment: Experiment) -> Int {
+  var outcomes = List<Bool>()
+  for seed in 0..20 {
+    grown = run(experiment, seed, 55)
+    for road in 0..3 {
+      nearest = on_spiral(road, 0).normalize_or_zero() * 28
+      outcomes += cells_around(grown, on_spiral(road, 18), 8).map(id => {
+        (plane.position(grown.dish.tree.cells[founder_of(grown, id)].site) - nearest).length() < 15
+      })
+    }
+  }
+
+  percent_true(outcomes)
+}
+
+test "a bulge goes to whoever was nearest its road, who wouldn't get that ground without it" {
+  set_time_limit(3m)
+  expect percent_from_nearest(:feast) >= 85
+  expect percent_from_nearest(:luck) <= 10
+}
+
+test "every color is as likely to get a bulge" {
+  set_time_limit(3m)
+  var winners = List<Dye>()
+  for seed in 0..300 {
+    grown = run(:feast, seed, 16)
+    for road in 0..3 {
+      first = cells_around(grown, on_spiral(road, 4), 3).min() else panic("it was reached")
+      winners.push(grown.dish.tree.cells[first].strain.dye)
+    }
+  }
+
+  // Each should get 180, give or take 12.
+  for dye in Dye.all { expect 130 < winners.count(winner => winner == dye) < 230 }
+}
+
 // ## Obstacles
 
 // Asks about the place of every pillar in 12 dishes, whether or not the experiment has one there.
@@ -77,10 +174,6 @@ fn percent_at_pillars(experiment: Experiment, ask: fn(Culture, Stroke) -> List<B
   }
 
   percent_true(outcomes)
-}
-
-fn cells_around(grown: Culture, point: Vec2, radius: F32) -> List<Size> {
-  plane.sites_around(point, radius).filter_map(site => grown.dish.cell_at(site))
 }
 
 // For each cell that's squarely in front of the pillar, whether its line gets past it.
