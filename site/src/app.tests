@@ -110,7 +110,10 @@ fn has_line_near(tab: BrowserTab, place: (F64, F64)) -> Bool {
 test "a touched cell's line is drawn back to a founder in the drop" {
   set_time_limit(12m)
   tab = open_lab()
-  grow(tab, hours: 7)
+
+  // A mutant would have a longer name, and another shade.
+  for button in ["None", "Run again"] { tab.click(button) }
+  grow(tab, hours: 25)
   touch(tab, 70, 20)
   wait(2s)
   look(tab)
@@ -119,13 +122,14 @@ test "a touched cell's line is drawn back to a founder in the drop" {
   expect is_white(color_at(tab, a.0, a.1)) and is_white(color_at(tab, founder.0, founder.1))
   expect has_line_near(tab, a) and has_line_near(tab, founder)
 
-  dye = dye_of(color_at(tab, 75, 21)) else panic("the touch was well inside the colony")
-  expect tab.has_text(css(".touched"), "A {dye.label}, born in hour")
+  described = tab.texts(css(".touched"))[0]
   expect tab.has_text(css(".story"), "generations to a founder")
 
   touch(tab, 140, 0)
   look(tab)
   expect tab.count(css(".tag")) == 0 and not is_white(color_at(tab, a.0, a.1))
+  dye = dye_of(color_at(tab, a.0, a.1)) else panic("the touch was well inside the colony")
+  expect described.starts_with("A {dye.label}, born in hour")
 }
 
 test "two cells' lines meet at a marked ancestor, unless they have different founders" {
