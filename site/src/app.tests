@@ -30,9 +30,14 @@ test "walls are drawn where they stand, and the colony only gets out by the gate
   tab = open_lab()
   tab.click("Narrow gates")
   expect tab.has_text(role(:tabpanel), "Whoever reaches a gate first")
-  grow(tab, hours: 19)
+
+  // A wall reflects the colony, so it's only gray until that arrives.
   look(tab)
-  expect is_wall(color_at(tab, 0, 58)) and is_wall(color_at(tab, 0, -108))
+  expect is_wall(color_at(tab, 0, 58))
+
+  grow(tab, hours: 21)
+  look(tab)
+  expect is_wall(color_at(tab, 0, -108))
   expect is_agar(color_at(tab, 0, 66)) and not is_wall(color_at(tab, 0, 107.6))
   expect dye_of(color_at(tab, 0, 50)) is not none and dye_of(color_at(tab, 64, 0)) is not none
 }
