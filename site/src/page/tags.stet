@@ -11,7 +11,7 @@ pub table Kind | width: Int {
 pub type Way = above | right | below | left
 
 // A tag is pinned to the point (x, y), and goes the way that it `prefers` if there's room.
-pub data Tag { kind: Kind, text: Text, x: Int, y: Int, prefers: Way }
+pub data Tag { kind: Kind, text: Text, x: F64, y: F64, prefers: Way }
 
 const height = 18
 const gap = 10
@@ -25,7 +25,9 @@ pub fn lay_out(tags: [Tag]) -> List<Box> {
   }
 
   // A tag keeps off the traced cells too.
-  dots = tags.map(tag => Box { left: tag.x - 5, top: tag.y - 5, width: 10, height: 10 })
+  dots = tags
+    .map(tag => tag.pixel())
+    .map(((x, y)) => Box { left: x - 5, top: y - 5, width: 10, height: 10 })
   var boxes = List<Box>()
   for tag in tags { boxes.push(nearest_room(tag, boxes, dots)) }
   boxes
@@ -43,12 +45,15 @@ fn nearest_room(tag: Tag, boxes: [Box], dots: [Box]) -> Box {
   }
 }
 
+fn Tag.pixel(self) -> (Int, Int) { (@x.round().to_int_clamped(), @y.round().to_int_clamped()) }
+
 fn Tag.box(self, way: Way, distance: Int) -> Box {
+  (x, y) = @pixel()
   (left, top) = match way {
-    :above => (@x - @kind.width / 2, @y - distance - height)
-    :right => (@x + distance, @y - height / 2)
-    :below => (@x - @kind.width / 2, @y + distance)
-    :left => (@x - distance - @kind.width, @y - height / 2)
+    :above => (x - @kind.width / 2, y - distance - height)
+    :right => (x + distance, y - height / 2)
+    :below => (x - @kind.width / 2, y + distance)
+    :left => (x - distance - @kind.width, y - height / 2)
   }
 
   Box { left, top, width: @kind.width, height }

@@ -69,8 +69,8 @@ pub view Tags(frame: Framing) {
     box = @boxes[place]
     <div class="tag {tag.kind.name}" style.left="{tag.x}px" style.top="{tag.y}px">
       <span
-        style.left="{box.left - tag.x}px"
-        style.top="{box.top - tag.y}px"
+        style.left="{F64(box.left) - tag.x}px"
+        style.top="{F64(box.top) - tag.y}px"
         style.width="{box.width}px"
         style.line-height="{box.height}px"
       >
@@ -99,7 +99,7 @@ fn tags_of(lines: Trace, frame: Framing, is_unrolled: Bool) -> List<Tag> {
 
 fn tag_on(cell: Cell, frame: Framing, kind: Kind, text: Str, prefers: Way) -> Tag {
   (x, y) = frame.pixel_of(plane.position(cell.site))
-  Tag { kind, text, x: x.round().to_int_clamped(), y: y.round().to_int_clamped(), prefers }
+  Tag { kind, text, x, y, prefers }
 }
 
 // The meeting's tag goes beside lines that run up and down, so that it doesn't hide them.
