@@ -142,9 +142,16 @@ test "two cells' lines meet at a marked ancestor, unless they have different fou
   tab = open_lab()
   tab.click("One cell")
   grow(tab, hours: 32)
-  touch(tab, 60, 18)
-  touch(tab, 58, 24)
-  wait(2s)
+
+  // By luck, a pair's lines may only meet beside the founder, whose dot would hide the meeting's.
+  for down in [18.0, 0.0, -18.0] {
+    touch(tab, 60, down)
+    touch(tab, 58, down + 6.0)
+    wait(2s)
+    meeting = place_of(tab, "lines meet")
+    if meeting.0.hypot(meeting.1) > 8.0 { break }
+  }
+
   look(tab)
   (x, y) = place_of(tab, "lines meet")
   spot = color_at(tab, x, y)
