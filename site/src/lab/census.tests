@@ -92,3 +92,10 @@ test "the census agrees with a look round every cell" (seed: u32, steps: [Step; 
   expect (counted.edge, counted.families, counted.is_growing) == (edge, founders.size, can_grow)
   expect (counted.mean_rate * F64(rates.size)).round() == F64(rates.sum())
 }
+
+// ## Pens
+
+test "a full pen's edge is the cells along its wall" {
+  counted = Census.of(samples.grown_out(:advantage, samples.square(Vec2.zero(), 80)).dish)
+  expect (counted.cells, counted.edge.total()) == (27_655, 662)
+}

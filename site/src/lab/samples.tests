@@ -1,13 +1,39 @@
 // Dishes that several tests share.
+import shading { Vec2, vec2 }
 import ../rules/dish { Dish, Ticket }
 import ../rules/lattice { Side }
 import ../rules/strain { Strain }
+import ./census { Census }
 import ./culture { Culture }
+import ./experiments { Experiment }
+import ./marks { Mark, Stroke, wall_radius }
 
 // A test has to pass with any luck, so slow/other-luck.sh tries other numbers here.
 const first_seed = 0
 
 pub fn seeded(seed: Int) -> Culture { Culture(first_seed + seed) }
+
+pub fn wall(from: Vec2, to: Vec2) -> Mark { :wall(Stroke { from, to, radius: wall_radius }) }
+
+// Four walls, each of which is `half` from the middle.
+pub fn square(middle: Vec2, half: F32) -> List<Mark> {
+  corners = [vec2(-1, -1), vec2(1, -1), vec2(1, 1), vec2(-1, 1)].map(way => middle + way * half)
+  List.filled_by(4, k => wall(corners[k], corners[(k + 1) % 4]))
+}
+
+// An experiment at hour 0, with a person's own marks added.
+pub fn poured(experiment: Experiment, added: [Mark], seed: Int = 0) -> Culture {
+  var run = seeded(seed)
+  for mark in experiment.layout(experiment.mix()) + added { mark.apply(edit run) }
+  run
+}
+
+// The same, when its run has ended.
+pub fn grown_out(experiment: Experiment, added: [Mark], seed: Int = 0) -> Culture {
+  var run = poured(experiment, added, seed: seed)
+  while Census.of(run.dish).is_growing { run.grow_for(10, mutating: experiment.mutagen()) }
+  run
+}
 
 // A founder in the center has a line that runs east and forks at cell 3. One cell is born an hour.
 //
