@@ -56,9 +56,10 @@ data Step { tool: Tool, from: u8, to: u8, ticks: u8 }
 // These are close together and by the rim, so that cells, walls and glass often meet.
 fn spot(number: u8) -> Vec2 { vec2(F32(number % 8) * 5 + 130, F32(number / 8 % 8) * 5) }
 
-fn dish_after(seed: Int, steps: [Step]) -> Dish {
+fn dish_after(seed: Int, steps: [Step], first: [Mark] = []) -> Dish {
   var run = samples.seeded(seed)
   Mark.wipe(Stroke.dot(spot(28), 20)).apply(edit run)
+  for mark in first { mark.apply(edit run) }
   Mark.drop(Stroke.dot(spot(28), 4), Mix.even()).apply(edit run)
   for step in steps {
     if step.tool.mark(spot(step.from), spot(step.to), Mix.even()) is some(mark) {
@@ -71,9 +72,23 @@ fn dish_after(seed: Int, steps: [Step]) -> Dish {
   run.dish
 }
 
-test "the census agrees with a look round every cell" (seed: u32, steps: [Step; 6]) {
-  set_time_limit(2m)
-  plate = dish_after(seed, steps)
+// Walks out from a site, through cells but not walls, until it finds the glass or has nowhere to
+// go.
+fn can_reach_rim(plate: Dish, start: Int) -> Bool {
+  var seen = Set.of([start]), done = 0
+  while done < seen.size {
+    for site in lattice.neighbors(seen.key_at(done)) {
+      if plate.ground[site] is :glass { return true }
+      if plate.ground[site] is not :wall { seen.add(site) }
+    }
+
+    done += 1
+  }
+
+  false
+}
+
+fn expect_a_plain_count(plate: Dish) {
   var edge = Tally {}, rates = List<Int>(), founders = Set<Size?>(), can_grow = false
   for id, cell in plate.tree.cells {
     around = lattice.neighbors(cell.site)
@@ -81,7 +96,9 @@ test "the census agrees with a look round every cell" (seed: u32, steps: [Step; 
       can_grow = true
     }
 
-    if around.any(site => plate.ground[site] is :open | :glass) {
+    grew_to_a_wall = cell.parent is not none and around.any(site => plate.ground[site] is :wall)
+    if around.any(site => plate.ground[site] is :open | :glass)
+        or (grew_to_a_wall and not can_reach_rim(plate, cell.site)) {
       edge.counts[Int(cell.strain.dye)] += 1
       rates.push(cell.strain.rate)
       founders.add(plate.tree.line(id).last())
@@ -93,9 +110,25 @@ test "the census agrees with a look round every cell" (seed: u32, steps: [Step; 
   expect (counted.mean_rate * F64(rates.size)).round() == F64(rates.sum())
 }
 
+test "the census agrees with a look round every cell" (seed: u32, steps: [Step; 6]) {
+  set_time_limit(2m)
+  expect_a_plain_count(dish_after(seed, steps))
+}
+
 // ## Pens
 
 test "a full pen's edge is the cells along its wall" {
   counted = Census.of(samples.grown_out(:advantage, samples.square(Vec2.zero(), 80)).dish)
   expect (counted.cells, counted.edge.total()) == (27_655, 662)
+}
+
+// The larger squares run into the rim, and the steps may split a pen, open it or dab outside it.
+test "the census agrees with a look round every cell, in and around a square of walls" (
+  seed: u32,
+  size: u8,
+  steps: [Step; 6],
+) {
+  set_time_limit(2m)
+  walls = samples.square(spot(28) - vec2(5, 0), F32(8 + size % 12))
+  expect_a_plain_count(dish_after(seed, steps, first: walls))
 }
