@@ -105,12 +105,28 @@ fn build_pen(tab: BrowserTab) {
   tab.key_up("space")
 }
 
-test "a colony that was walled in has no winner among the earlier runs" {
+test "a full pen has shares, families and a rate, and its result is kept" {
   set_time_limit(5m)
   tab = open_panels()
   build_pen(tab)
   wait(20s)
-  expect percents(tab) == [0, 0, 0, 0, 0] and figure(tab, "#cells") > 1000
+  expect 98 <= percents(tab).sum() <= 102 and figure(tab, "#cells") > 1000
+  expect not tab.has_text(css("#families"), " 0 still")
+  expect tab.texts(css("#pace")) == ["The edge's mean growth rate is 100%."]
+  shares = tab.texts(css(".legend li")).join(", ")
+  tab.click("Run again")
+  expect tab.attribute(css(".run"), "aria-label") == shares
+  expect not tab.has_text(css(".run"), "Walled in")
+}
+
+test "founders that were buried in a pillar have no winner among the earlier runs" {
+  set_time_limit(5m)
+  tab = open_panels()
+  for button in ["Empty dish", "Pause", "Yeast"] { tab.click(button) }
+  tab.press_in(css("#dish"), "0")
+  for key in ["space", "3", "space", "p"] { tab.press(key) }
+  wait(3s)
+  expect percents(tab) == [0, 0, 0, 0, 0] and figure(tab, "#cells") > 50
   tab.click("Run again")
   expect tab.attribute(css(".run"), "aria-label") == "Coral 0%, Gold 0%, Mint 0%, Sky 0%, Violet 0%"
   expect tab.has_text(css(".run"), "Walled in")

@@ -1,7 +1,8 @@
 // A count of who holds the edge of the colony.
-import ../rules/dish { Dish }
-import ../rules/lattice
+import ../rules/dish { Dish, Ground }
+import ../rules/lattice { Site }
 import ../rules/pedigree { CellId }
+import ../rules/pens
 import ../rules/strain { Dye }
 import ./culture
 
@@ -61,18 +62,94 @@ pub fn Census.of(plate: Dish) -> Census {
 // A run is over once nothing can grow, and the last bud has had an hour to swell.
 pub fn Census.is_over(self) -> Bool { not @is_growing and not @has_buds }
 
-// The cells that face open agar. Those that have reached the rim count too, or else the fastest
-// strain would seem to die out as it arrived. Those that ran into a wall don't.
+// The cells that face open agar count. So do those that have reached the rim, or have grown to a
+// wall in a pen, or else the fastest strain would seem to die out as it arrived. Outside pens,
+// those that ran into a wall don't. This isn't given a cell's strain, so it can't depend on that.
+spec fn is_at_edge(ground: [Ground], site: Site, was_born: Bool) -> Bool {
+  touches(ground, site, [:open, :glass])
+    or (was_born and touches(ground, site, [:wall]) and pens.is_in_pen(ground, site))
+}
+
+spec fn touches(ground: [Ground], site: Site, kinds: [Ground]) -> Bool {
+  any other: Site {
+    lattice.are_adjacent(site, other) and kinds.has(ground[other])
+  }
+}
+
 pub fn edge_of(plate: Dish) -> List<CellId> {
-  var edge = Set<CellId>()
-  for site in plate.frontier {
-    if plate.ground[site] is :wall { continue }
-    for other in lattice.neighbors(site) {
-      if plate.cell_at(other) is some(id) { edge.add(id) }
+  claim every id in result { id < plate.tree.cells.size }
+  claim every id, cell in plate.tree.cells {
+    result.has(id) == is_at_edge(plate.ground, cell.site, cell.parent is not none)
+  }
+
+  cells = plate.tree.cells
+  born_at_walls =
+    cells_touching(plate, [:wall]).into_list().filter(id => cells[id].parent is not none)
+  penned = pens.among(plate, born_at_walls)
+
+  var edge = cells_touching(plate, [:open, :glass])
+  spec facing_out = edge
+  for done, id in penned {
+    invariant every other: CellId {
+      edge.has(other) == (facing_out.has(other) or penned[..done].has(other))
     }
+
+    edge.add(id)
   }
 
   edge.into_list()
+}
+
+fn cells_touching(plate: Dish, kinds: [Ground]) -> Set<CellId> {
+  proved require every kind in kinds { kind is not :cell(_) }
+
+  claim every id in result { id < plate.tree.cells.size }
+  claim every id, cell in plate.tree.cells {
+    result.has(id) == touches(plate.ground, cell.site, kinds)
+  }
+
+  var found = Set<CellId>()
+  for site in plate.frontier {
+    invariant every id in found {
+      id < plate.tree.cells.size and touches(plate.ground, plate.tree.cells[id].site, kinds)
+    }
+
+    invariant every passed in plate.frontier {
+      if not _rest.has(passed) and kinds.has(plate.ground[passed]) {
+        has_cells_on(plate, found, lattice.neighbors(passed))
+      }
+    }
+
+    if not kinds.has(plate.ground[site]) { continue }
+    spec before = found
+    around = lattice.neighbors(site)
+    for done, other in around {
+      invariant every id in found {
+        id < plate.tree.cells.size and touches(plate.ground, plate.tree.cells[id].site, kinds)
+      }
+
+      invariant every id in before { found.has(id) }
+      invariant has_cells_on(plate, found, around[..done])
+
+      if plate.cell_at(other) is some(id) { found.add(id) }
+    }
+  }
+
+  prove every id, cell in plate.tree.cells {
+    every site: Site {
+      if lattice.are_adjacent(cell.site, site) and kinds.has(plate.ground[site]) {
+        plate.frontier.has(site) and lattice.neighbors(site).has(cell.site) and found.has(id)
+      }
+    }
+  }
+
+  found
+}
+
+spec fn has_cells_on(plate: Dish, found: Set<CellId>, sites: [Site]) -> Bool {
+  every site in sites {
+    if plate.ground[site] is :cell(id) { found.has(id) }
+  }
 }
 
 // For each cell, how many cells of the edge descend from it, counting itself.

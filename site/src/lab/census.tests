@@ -1,7 +1,9 @@
 import shading { Vec2, vec2 }
 import ../rules/mix { Mix }
+import ./experiments { Experiment }
 import ./marks { Mark, Stroke }
 import ./mutagen { Mutagen }
+import ./plane
 import ./samples { forked_dish }
 import ./tools { Tool }
 
@@ -12,7 +14,7 @@ test "the census counts cells, founders and each color's share of the edge" {
   expect counted.edge.percent(:mint).round() == 86.0 and counted.mean_rate.round() == 102.0
 }
 
-test "a family that's walled in has left the edge" {
+test "a founder that's walled in has left the edge" {
   var plate = forked_dish()
   for site in lattice.neighbors(lattice.center - 5) { plate.set_wall(site, true) }
   expect Census.of(plate).families == 1 and Census.of(plate).edge.counts == [0, 0, 6, 0, 0]
@@ -131,4 +133,66 @@ test "the census agrees with a look round every cell, in and around a square of 
   set_time_limit(2m)
   walls = samples.square(spot(28) - vec2(5, 0), F32(8 + size % 12))
   expect_a_plain_count(dish_after(seed, steps, first: walls))
+}
+
+fn mean_shares_in_a_pen(experiment: Experiment) -> List<F64> {
+  edges = List.filled_by(200, seed => {
+    Census.of(samples.grown_out(experiment, samples.square(Vec2.zero(), 80), seed: seed).dish).edge
+  })
+
+  Dye.all.map(dye => edges.sum(edge => edge.percent(dye)) / 200.0)
+}
+
+test "over many pens, an advantage shows in the result, and luck favors no color" {
+  set_time_limit(5m)
+  expect 30.0 < mean_shares_in_a_pen(:advantage)[Int(Dye.gold)] < 44.0
+  expect mean_shares_in_a_pen(:luck).all(share => 16.0 < share < 24.0)
+}
+
+test "a pen's wall counts for the cells inside it, and not for those outside" {
+  dabs = [
+    Mark.drop(Stroke.dot(vec2(-70, 0), 8), samples.only(:gold)),
+    Mark.drop(Stroke.dot(vec2(80, 0), 8), samples.only(:coral)),
+  ]
+
+  plate = samples.grown_out(:empty, samples.square(vec2(-70, 0), 30) + dabs).dish
+  count = Census.of(plate).edge.counts
+  expect count[Int(Dye.gold)] == count_beside(plate, :gold, :wall) > 150
+  expect count[Int(Dye.coral)] == count_beside(plate, :coral, :glass) > 1000
+  expect count_beside(plate, :coral, :wall) > 200
+}
+
+fn count_beside(plate: Dish, dye: Dye, kind: Ground) -> Int {
+  plate.tree.cells.count(cell => {
+    cell.strain.dye == dye and lattice.neighbors(cell.site).any(site => plate.ground[site] == kind)
+  })
+}
+
+test "in a pen, a pillar counts as any other wall does" {
+  pen = samples.square(Vec2.zero(), 80)
+  bare = Census.of(samples.grown_out(:luck, pen).dish)
+  plate = samples.grown_out(:luck, pen + [Mark.wall(Stroke.dot(vec2(55, 0), 9))]).dish
+  expect Census.of(plate).edge.total() == Dye.all.sum(dye => count_beside(plate, dye, :wall))
+  expect Census.of(plate).edge.total() > bare.edge.total() + 50
+}
+
+test "a gap opens a pen even when cells have filled it" {
+  walls = samples.square(Vec2.zero(), 80) + [Mark.wipe(Stroke.dot(vec2(80, 0), 4))]
+  plate = samples.grown_out(:luck, walls).dish
+  expect Census.of(plate).edge.total() == Dye.all.sum(dye => count_beside(plate, dye, :glass))
+}
+
+test "no experiment comes with a pen" {
+  var run = samples.poured(Experiment.all[each(0..Experiment.all.size)], [])
+  run.inoculate(plane.sites_around(Vec2.zero(), 161), Mix.even(), 1.0)
+  expect pens.among(run.dish, List.filled_by(run.dish.tree.cells.size, id => id)).is_empty()
+}
+
+test "founders that a wall shuts in don't count toward the edge or its families" {
+  plate = samples.poured(:luck, [samples.wall(vec2(-40, 0), vec2(40, 0))]).dish
+  cells = plate.tree.cells
+  expect not pens.among(plate, List.filled_by(cells.size, id => id)).is_empty()
+  facing_agar =
+    cells.count(cell => lattice.neighbors(cell.site).any(site => plate.ground[site] is :open))
+  expect (Census.of(plate).edge.total(), Census.of(plate).families) == (facing_agar, facing_agar)
 }

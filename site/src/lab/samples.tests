@@ -2,7 +2,8 @@
 import shading { Vec2, vec2 }
 import ../rules/dish { Dish, Ticket }
 import ../rules/lattice { Side }
-import ../rules/strain { Strain }
+import ../rules/mix { Mix, Portion }
+import ../rules/strain { Dye, Strain }
 import ./census { Census }
 import ./culture { Culture }
 import ./experiments { Experiment }
@@ -12,6 +13,10 @@ import ./marks { Mark, Stroke, wall_radius }
 const first_seed = 0
 
 pub fn seeded(seed: Int) -> Culture { Culture(first_seed + seed) }
+
+pub fn only(kept: Dye) -> Mix {
+  Mix { portions: Dye.all.map(dye => Portion { dye, parts: if dye == kept { 10 } else { 0 } }) }
+}
 
 pub fn wall(from: Vec2, to: Vec2) -> Mark { :wall(Stroke { from, to, radius: wall_radius }) }
 

@@ -47,6 +47,17 @@ pub fn neighbors(site: Site) -> List<Site> {
   Side.all.filter_map(side => neighbor(site, side))
 }
 
+// Adding these to a site of the dish gives its neighbors, several times as fast as `neighbors`
+// does.
+pub const strides = [-1, width - 1, -width, width, 1 - width, 1]
+
+pub proof fn strides_lead_to_neighbors(site: Site) {
+  require is_inside(site)
+
+  claim every stride in strides { 0 <= site + stride < site_count }
+  claim every other: Site { strides.has(other - site) == are_adjacent(site, other) }
+}
+
 // This says what it means to touch without the table of sides, so that it can judge that table.
 pub spec fn are_adjacent(a: Site, b: Site) -> Bool {
   (across, down) = (column_of(a) - column_of(b), row_of(a) - row_of(b))
