@@ -1,5 +1,7 @@
 import shading { direction }
 import ../rules/mix { Portion }
+import ./census { Census }
+import ./culture { Culture }
 import ./plane
 import ./samples
 
@@ -32,4 +34,35 @@ test "a tap is refused where it would do nothing" {
 
   empty = Mix { portions: [Portion { dye: :coral, parts: 0 }] }
   expect Tool.yeast.refusal(vec2(0, 80), run.dish, empty) is not none
+}
+
+// ## Gates where there are walls already
+
+fn use_gate(edit run: Culture, from: Vec2, to: Vec2) {
+  mark = Tool.gate.mark(from, to, Mix.even()) else panic("the tool leaves a mark")
+  mark.apply(edit run)
+}
+
+fn walls_of(run: Culture) -> Set<Int> {
+  var walls = Set<Int>()
+  for site, here in run.dish.ground {
+    if here is :wall { walls.add(site) }
+  }
+
+  walls
+}
+
+test "a tap cuts through a wall that points at the center, and through a pillar" {
+  var run = samples.poured(:empty, [
+    samples.wall(vec2(0, -170), vec2(0, 170)),
+    Mark.wall(Stroke.dot(vec2(80, -60), 9)),
+  ])
+
+  before = walls_of(run)
+  for at in [vec2(0, -80), vec2(80, -60)] { use_gate(edit run, at, at) }
+  expect walls_of(run).count(site => not before.has(site)) == 0
+
+  Mark.drop(Stroke.dot(vec2(-40, -100), 8), Mix.even()).apply(edit run)
+  while Census.of(run.dish).is_growing { run.grow_for(10) }
+  expect not run.dish.ground.has(:open)
 }
