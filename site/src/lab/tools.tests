@@ -1,5 +1,9 @@
+import math { tau }
+import random { Rng }
 import shading { direction }
+import ../rules/lattice
 import ../rules/mix { Portion }
+import ../rules/pens
 import ./census { Census }
 import ./culture { Culture }
 import ./plane
@@ -65,4 +69,103 @@ test "a tap cuts through a wall that points at the center, and through a pillar"
   Mark.drop(Stroke.dot(vec2(-40, -100), 8), Mix.even()).apply(edit run)
   while Census.of(run.dish).is_growing { run.grow_for(10) }
   expect not run.dish.ground.has(:open)
+}
+
+fn between(edit luck: Rng, low: F32, high: F32) -> F32 { low + F32(luck.float()) * (high - low) }
+
+fn somewhere(edit luck: Rng, reach: F32) -> Vec2 {
+  direction(between(edit luck, 0, tau)) * between(edit luck, 0, reach)
+}
+
+// Taps, checks that it did nothing but take wall away, and gives the places where it did.
+fn cut_by_tap(edit run: Culture, at: Vec2) -> List<Vec2> {
+  (before, food) = (walls_of(run), copy run.dish.agar.food)
+  use_gate(edit run, at, at)
+  after = walls_of(run)
+  expect after.count(site => not before.has(site)) == 0 and run.dish.agar.food == food
+  before.into_list().filter(site => not after.has(site)).map(plane.position)
+}
+
+// How many separate pieces these sites are in.
+fn pieces_of(sites: [Int]) -> Int {
+  var left = Set.of(sites), pieces = 0
+  while not left.is_empty() {
+    var waiting: List<Int> = [left.key_at(0)]
+    while waiting.pop() is some(site) {
+      if left.swap_remove(site) { waiting += lattice.neighbors(site).map(other => Int(other)) }
+    }
+
+    pieces += 1
+  }
+
+  pieces
+}
+
+test "a tap anywhere on any straight wall cuts a gap of three cells straight across it" (
+  seed: u32,
+) {
+  set_time_limit(2m)
+  var luck = random.new(seed)
+  (middle, along) = (somewhere(edit luck, 100), direction(between(edit luck, 0, tau)))
+  var run = samples.poured(:empty, [samples.wall(middle - along * 30, middle + along * 30)])
+  at = middle + along.perpendicular() * between(edit luck, -2, 2)
+  gap = cut_by_tap(edit run, at)
+  expect pieces_of(walls_of(run).into_list()) == 2
+
+  // Three cells by the wall's 5.2 is 18 sites.
+  expect 14 <= gap.size <= 22 and gap.all(place => (place - at).dot(along).abs() < 2.5)
+}
+
+test "a tap anywhere on any pillar cuts it in two" (seed: u32) {
+  set_time_limit(2m)
+  var luck = random.new(seed)
+  (middle, radius) = (somewhere(edit luck, 100), between(edit luck, 7, 16))
+  var run = samples.poured(:empty, [Mark.wall(Stroke.dot(middle, radius))])
+  off_center = somewhere(edit luck, radius - 0.6)
+  gap = cut_by_tap(edit run, middle + off_center)
+  expect pieces_of(walls_of(run).into_list()) == 2 and F32(gap.size) < radius * 8
+}
+
+test "a tap anywhere on a pen's wall opens it, even at a corner" {
+  set_time_limit(3m)
+  turn = direction(each(0, 0.3, 0.7))
+  corners = [vec2(-12, -12), vec2(12, -12), vec2(12, 12), vec2(-12, 12)].map(at => at.rotate(turn))
+  var closed =
+    samples.poured(:empty, List.filled_by(4, k => samples.wall(corners[k], corners[(k + 1) % 4])))
+  closed.inoculate([lattice.center], Mix.even(), 1.0)
+  expect pens.among(closed.dish, [0]) == [0]
+  for site in walls_of(closed) {
+    var run = copy closed
+    use_gate(edit run, plane.position(site), plane.position(site))
+    expect (site, pens.among(run.dish, [0])) == (site, [])
+  }
+}
+
+test "any other gate is built as ever, unless that would leave a wall in its way" (seed: u32) {
+  set_time_limit(2m)
+  var luck = random.new(seed)
+  middle = somewhere(edit luck, 100)
+  var run = samples.poured(:empty, [
+    samples.wall(middle + somewhere(edit luck, 40), middle + somewhere(edit luck, 40)),
+    Mark.wall(Stroke.dot(middle + somewhere(edit luck, 40), 9)),
+  ])
+
+  before = walls_of(run)
+  is_tap = luck.chance(0.5) and plane.sites_around(middle, 1).all(site => not before.has(site))
+  along = if is_tap {
+    middle.normalize_or_zero().perpendicular()
+  } else {
+    direction(between(edit luck, 0, tau))
+  }
+
+  (from, to) = (middle - along * 35, middle + along * 35)
+  var built = copy run
+  Mark.gate(Stroke { from, to, radius: wall_radius }).apply(edit built)
+  is_blocked = walls_of(built).any(site => {
+    offset = plane.position(site) - middle
+    offset.length() <= 8 and offset.dot(along).abs() < 1.5
+  })
+
+  if is_tap { use_gate(edit run, middle, middle) } else { use_gate(edit run, from, to) }
+  expect walls_of(run) == (if is_blocked { before } else { walls_of(built) })
 }
