@@ -73,6 +73,18 @@ pub fn walk(tab: BrowserTab, from: (F64, F64), to: (F64, F64)) {
   }
 }
 
+// A dab in the center of an empty dish, with a square of walls round it.
+pub fn build_pen(tab: BrowserTab) {
+  for button in ["Empty dish", "Yeast"] { tab.click(button) }
+  tab.press_in(css("#dish"), "0")
+  for key in ["space", "3"] { tab.press(key) }
+  walk(tab, (0.0, 0.0), (20.0, 20.0))
+  tab.key_down("space")
+  walk(tab, (20.0, 20.0), (-20.0, -20.0))
+  walk(tab, (-20.0, -20.0), (20.0, 20.0))
+  tab.key_up("space")
+}
+
 pub fn color_at(tab: BrowserTab, x: F64, y: F64) -> TestColor {
   (across, down) = pixel_of(tab, x, y)
   tab.color_at(css("#dish"), across, down)

@@ -1,6 +1,6 @@
 // These tests read the page's words and figures, which need no GPU.
 import test_tabs { BrowserTab, becomes_true, css, role, wait }
-import ./helpers { figure, open_panels, percents, walk }
+import ./helpers { build_pen, figure, open_panels, percents }
 
 with test_tabs
 
@@ -91,18 +91,6 @@ test "running again keeps the last result, and has different luck" {
   expect tab.count(css(".run")) == 2
   tab.click("Pure luck")
   expect tab.count(css(".run")) == 0
-}
-
-// A dab in the center of an empty dish, with a square of walls round it.
-fn build_pen(tab: BrowserTab) {
-  for button in ["Empty dish", "Yeast"] { tab.click(button) }
-  tab.press_in(css("#dish"), "0")
-  for key in ["space", "3"] { tab.press(key) }
-  walk(tab, (0.0, 0.0), (20.0, 20.0))
-  tab.key_down("space")
-  walk(tab, (20.0, 20.0), (-20.0, -20.0))
-  walk(tab, (-20.0, -20.0), (20.0, 20.0))
-  tab.key_up("space")
 }
 
 test "a full pen has shares, families and a rate, and its result is kept" {

@@ -5,7 +5,7 @@ import ./marks { Mark, Stroke }
 import ./mutagen { Mutagen }
 import ./plane
 import ./samples { forked_dish }
-import ./tools { Tool }
+import ./tools { Tool, WallInTheWay }
 
 test "the census counts cells, founders and each color's share of the edge" {
   counted = Census.of(forked_dish())
@@ -64,9 +64,16 @@ fn dish_after(seed: Int, steps: [Step], first: [Mark] = []) -> Dish {
   for mark in first { mark.apply(edit run) }
   Mark.drop(Stroke.dot(spot(28), 4), Mix.even()).apply(edit run)
   for step in steps {
-    if step.tool.mark(spot(step.from), spot(step.to), Mix.even()) is some(mark) {
-      mark.apply(edit run)
+    made = step.tool.mark(
+      spot(step.from),
+      spot(step.to),
+      run.dish,
+      Mix.even(),
+    ) catch WallInTheWay(_) {
+      none
     }
+
+    if made is some(mark) { mark.apply(edit run) }
 
     for _ in 0..step.ticks { run.tick(Mutagen { frequency: :common, changes_rate: true }) }
   }

@@ -1,15 +1,20 @@
 // The things that can be put in a dish. An experiment is a list of them, so it can be run again.
 import shading { Vec2 }
 import ../rules/agar
+import ../rules/dish { Dish }
 import ../rules/lattice { Site }
 import ../rules/mix { Mix }
 import ./culture { Culture }
+import ./cuts
 import ./plane
 
 pub const wall_radius: F32 = 2.6
 
 // A gate's gap is about three cells wide.
-const gap_radius: F32 = 1.5
+pub const gap_radius: F32 = 1.5
+
+// The way through a gate has to be clear for this far on each side.
+const approach: F32 = 8
 
 // This share of the sites under a drop get a founder.
 const drop_density = 0.5
@@ -27,26 +32,33 @@ fn Stroke.fresh_sites(self) -> List<Site> {
 }
 
 // A streak goes on from the end of a drop or another streak. A gate is a wall with a gap in its
-// middle. A wipe leaves plain agar.
+// middle, and a cut is a gap through whatever wall is at a point. A wipe leaves plain agar.
 pub type Mark =
   | drop(Stroke, Mix)
   | streak(Stroke, Mix)
   | lone_cell(Site, Mix)
   | wall(Stroke)
   | gate(Stroke)
+  | cut(Vec2)
   | food(Stroke)
   | wipe(Stroke)
 
 pub spec fn Mark.has_no_yeast_but(self, pipette: Mix) -> Bool {
   match self {
     :drop(_, used) | :streak(_, used) | :lone_cell(_, used) => used == pipette
-    :wall(_) | :gate(_) | :food(_) | :wipe(_) => true
+    :wall(_) | :gate(_) | :cut(_) | :food(_) | :wipe(_) => true
   }
 }
 
 pub fn Mark.apply(self, edit target: Culture) {
   claim before Culture.inoculate(_, _, used, _) { @has_no_yeast_but(used) }
-  claim if self is :wall(_) | :gate(_) | :food(_) | :wipe(_) { Culture.inoculate never called }
+  claim if self is :wall(_) | :gate(_) | :cut(_) | :food(_) | :wipe(_) {
+    Culture.inoculate never called
+  }
+
+  // A cut only takes wall away.
+  claim before Culture.set_walls(_, _, is_wall) { not (is_wall and self is :cut(_)) }
+  claim if self is :cut(_) { Culture.feed never called }
 
   match self {
     :drop(stroke, pipette) => target.inoculate(stroke.sites(), pipette, drop_density)
@@ -54,19 +66,30 @@ pub fn Mark.apply(self, edit target: Culture) {
     :lone_cell(site, pipette) => target.inoculate([site], pipette, 1.0)
     :wall(stroke) => target.set_walls(stroke.sites(), true)
     :gate(stroke) => {
-      // Any wall that's already there would block the gap.
-      target.set_walls(
-        Stroke.dot(stroke.from.mix(stroke.to, 0.5), stroke.radius * 2).sites(),
-        false,
-      )
+      target.set_walls(clearing_of(stroke).sites(), false)
       for wing in wings_of(stroke) { target.set_walls(wing.sites(), true) }
     }
+    :cut(at) => target.set_walls(cuts.through(target.dish, at).sites(), false)
     :food(stroke) => target.feed(stroke.sites(), agar.rich)
     :wipe(stroke) => {
       target.set_walls(stroke.sites(), false)
       target.feed(stroke.sites(), agar.plain)
     }
   }
+}
+
+// A gate takes away any wall that's this near its middle, which would block the gap.
+fn clearing_of(gate: Stroke) -> Stroke { Stroke.dot(gate.from.mix(gate.to, 0.5), gate.radius * 2) }
+
+// Whether a gate would leave a wall on the straight way through its gap.
+pub fn is_blocked(gate: Stroke, plate: Dish) -> Bool {
+  clearing = clearing_of(gate)
+  (cleared, along) = (clearing.sites(), (gate.to - gate.from).normalize_or_zero())
+  plane.sites_around(clearing.from, approach).any(site => {
+    plate.ground[site] is :wall
+      and (plane.position(site) - clearing.from).dot(along).abs() < gap_radius
+      and not cleared.has(site)
+  })
 }
 
 // The walls on the two sides of a gate's gap.

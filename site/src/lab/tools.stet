@@ -2,13 +2,14 @@
 import shading { Vec2, vec2 }
 import ../rules/dish { Dish }
 import ../rules/mix { Mix }
+import ./cuts
 import ./marks { Mark, Stroke, wall_radius }
 
 pub table Tool | label: Str | radius: F32 | hint: Str {
   trace        | "Trace"    | 0           | "Tap a cell or two to see their ancestry. Scroll or pinch to zoom, and drag to move."
   yeast        | "Yeast"    | 8           | "Tap to dab the pipette's mix, or drag to streak it."
   wall         | "Wall"     | wall_radius | "Drag to build a wall, or tap for a pillar."
-  gate         | "Gate"     | wall_radius | "Drag out a wall with a narrow gap, or tap for a short one."
+  gate         | "Gate"     | wall_radius | "Drag out a wall with a narrow gap, or tap for a short one. Tap a wall to cut through it."
   food         | "Food"     | 9           | "Paint rich food, on which cells divide twice as often."
   wipe         | "Wipe"     | 8           | "Wipe away walls and rich food."
 }
@@ -21,14 +22,26 @@ const usual_gate: F32 = 70
 pub fn Tool.stroke(self, from: Vec2, to: Vec2) -> Stroke {
   match self {
     :wall if from == to => Stroke.dot(to, pillar_radius)
-    :gate if (to - from).length() < shortest_gate => facing_the_center(to)
+    :gate if is_too_short(from, to) => facing_the_center(to)
     else => Stroke { from, to, radius: @radius }
   }
 }
 
+// A gate that's dragged no further than this is taken for a tap where the drag ends.
+fn is_too_short(from: Vec2, to: Vec2) -> Bool { (to - from).length() < shortest_gate }
+
+pub data WallInTheWay {}
+
 // A drag is made of many short strokes, and each but the first `goes_on` from the one before.
-pub fn Tool.mark(self, from: Vec2, to: Vec2, pipette: Mix, goes_on: Bool = false) -> Mark? {
-  claim if result is some(mark) { mark.has_no_yeast_but(pipette) }
+pub fn Tool.mark(
+  self,
+  from: Vec2,
+  to: Vec2,
+  plate: Dish,
+  pipette: Mix,
+  goes_on: Bool = false,
+) -> Mark? {
+  claim if succeeds and result is some(mark) { mark.has_no_yeast_but(pipette) }
 
   stroke = @stroke(from, to)
   match self {
@@ -36,9 +49,27 @@ pub fn Tool.mark(self, from: Vec2, to: Vec2, pipette: Mix, goes_on: Bool = false
     :yeast if goes_on => :streak(stroke, pipette)
     :yeast => :drop(stroke, pipette)
     :wall => :wall(stroke)
-    :gate => :gate(stroke)
+    :gate => gate_mark(from, to, plate)
     :food => :food(stroke)
     :wipe => :wipe(stroke)
+  }
+}
+
+fn gate_mark(from: Vec2, to: Vec2, plate: Dish) -> Mark {
+  if is_too_short(from, to) and cuts.is_on_wall(plate, to) { return :cut(to) }
+  gate = Tool.gate.stroke(from, to)
+  if marks.is_blocked(gate, plate) { fail WallInTheWay {} }
+  :gate(gate)
+}
+
+// The walls that the Gate tool would build, or else the gap that it would cut.
+pub fn gate_preview(from: Vec2, to: Vec2, plate: Dish) -> List<Stroke> {
+  mark = gate_mark(from, to, plate) catch WallInTheWay(_) { return [] }
+  match mark {
+    :cut(at) => [cuts.through(plate, at)]
+    :gate(gate) => marks.wings_of(gate)
+      .filter(wing => wing.sites().any(site => plate.ground[site] is :open | :wall))
+    else => panic("it's a gate or a cut")
   }
 }
 

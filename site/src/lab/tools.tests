@@ -14,7 +14,7 @@ test "yeast gets through a tapped gate, whichever way it faces" {
   var run = samples.seeded(1)
   Mark.food(Stroke.dot(outward * 50, 20)).apply(edit run)
   for (tool, distance) in [(Tool.gate, F32(50)), (Tool.yeast, F32(39))] {
-    mark = tool.mark(outward * distance, outward * distance, Mix.even()) else continue
+    mark = tool.mark(outward * distance, outward * distance, run.dish, Mix.even()) else continue
     mark.apply(edit run)
   }
 
@@ -43,7 +43,8 @@ test "a tap is refused where it would do nothing" {
 // ## Gates where there are walls already
 
 fn use_gate(edit run: Culture, from: Vec2, to: Vec2) {
-  mark = Tool.gate.mark(from, to, Mix.even()) else panic("the tool leaves a mark")
+  made = Tool.gate.mark(from, to, run.dish, Mix.even()) catch WallInTheWay(_) { return }
+  mark = made else panic("the tool leaves a mark")
   mark.apply(edit run)
 }
 
@@ -86,16 +87,17 @@ fn cut_by_tap(edit run: Culture, at: Vec2) -> List<Vec2> {
   before.into_list().filter(site => not after.has(site)).map(plane.position)
 }
 
-// How many separate pieces these sites are in.
+// How many separate pieces these sites are in. A speck or two at a thin tip isn't a piece.
 fn pieces_of(sites: [Int]) -> Int {
   var left = Set.of(sites), pieces = 0
   while not left.is_empty() {
+    size_before = left.size
     var waiting: List<Int> = [left.key_at(0)]
     while waiting.pop() is some(site) {
       if left.swap_remove(site) { waiting += lattice.neighbors(site).map(other => Int(other)) }
     }
 
-    pieces += 1
+    if size_before - left.size > 2 { pieces += 1 }
   }
 
   pieces
@@ -168,4 +170,72 @@ test "any other gate is built as ever, unless that would leave a wall in its way
 
   if is_tap { use_gate(edit run, middle, middle) } else { use_gate(edit run, from, to) }
   expect walls_of(run) == (if is_blocked { before } else { walls_of(built) })
+}
+
+test "a tap cuts only the wall that it's on" {
+  neighbor = samples.wall(vec2(-60, 48), vec2(60, 48))
+  for (own, at) in [
+    (samples.wall(vec2(-60, 40), vec2(60, 40)), vec2(0, 42)),
+    (Mark.wall(Stroke.dot(vec2(0, 42), 0.6)), vec2(0, 41.8)),
+  ] {
+    var run = samples.poured(:empty, [own, neighbor])
+    gap = cut_by_tap(edit run, at)
+    expect not gap.is_empty() and gap.all(place => place.y < 43)
+  }
+}
+
+test "a cut by the rim doesn't come out against the glass" {
+  var run = samples.poured(:empty, [Mark.wall(Stroke.dot(vec2(0, 158), 9))])
+  gap = cut_by_tap(edit run, vec2(0, 155))
+  expect gap.any(place => place.x < -7) and gap.any(place => place.x > 7)
+}
+
+test "a gate in a full pen leaves only the gap's cells at the edge, and they grow out" {
+  var run = samples.grown_out(:advantage, samples.square(Vec2.zero(), 80))
+  gap = cut_by_tap(edit run, vec2(80, 50))
+  expect gap.size >= 14 and gap.all(place => (place.y - 50).abs() < 2)
+  edge = census.edge_of(run.dish).map(id => plane.position(run.dish.tree.cells[id].site))
+  expect 3 <= edge.size <= 6 and edge.all(place => (place - vec2(77, 50)).length() < 3)
+  run.grow_for(10)
+  expect run.dish.tree.cells.any(cell => plane.position(cell.site).x > 90)
+}
+
+test "a cut goes through all of a wall in the next run, though the colony had covered some" {
+  pillar = Mark.wall(Stroke.dot(vec2(40, 0), 9))
+  var run = samples.poured(:empty, [])
+  run.inoculate(plane.sites_around(Vec2.zero(), 42), Mix.even(), 1.0)
+  pillar.apply(edit run)
+  cut = Tool.gate.mark(vec2(45, 0), vec2(45, 0), run.dish, Mix.even()) else panic("it's a cut")
+  expect pieces_of(walls_of(samples.poured(:empty, [pillar, cut])).into_list()) == 2
+}
+
+test "a short slip of the hand onto a wall still cuts it" {
+  var run = samples.poured(:empty, [samples.wall(vec2(0, -100), vec2(0, 100))])
+  use_gate(edit run, vec2(-5, -52), vec2(0, -50))
+  expect pieces_of(walls_of(run).into_list()) == 2
+}
+
+test "the preview covers just the sites that the tool would wall or cut" (seed: u32) {
+  set_time_limit(2m)
+  var luck = random.new(seed)
+  var run = samples.poured(:empty, samples.square(Vec2.zero(), 20))
+  from = somewhere(edit luck, 40)
+  to = if luck.chance(0.5) { from } else { somewhere(edit luck, 40) }
+  (shown, before) = (gate_preview(from, to, run.dish).flat_map(Stroke.sites), walls_of(run))
+  use_gate(edit run, from, to)
+  after = walls_of(run)
+  if after.any(site => not before.has(site)) {
+    expect shown.all(site => after.has(site))
+      and after.all(site => before.has(site) or shown.any(other => other == site))
+  } else {
+    expect Set.of(shown.map(site => Int(site)).filter(site => before.has(site)))
+      == Set.of(before.into_list().filter(site => not after.has(site)))
+    expect shown.size < 50
+  }
+}
+
+test "there's no preview of a gate that the colony leaves no room for" {
+  var run = samples.seeded(1)
+  run.inoculate(plane.sites_around(Vec2.zero(), 60), Mix.even(), 1.0)
+  expect gate_preview(vec2(20, 0), vec2(20, 0), run.dish).is_empty()
 }

@@ -4,7 +4,7 @@ import shading { Vec2 }
 import extra/gestures { Motion }
 import widgets/toasts
 import ../lab/marks { Stroke }
-import ../lab/tools { Tool }
+import ../lab/tools { Tool, WallInTheWay }
 import ./bench
 import ./framing { Framing }
 import ./pipette
@@ -110,13 +110,27 @@ pub fn cancel_drag() { @drag_start = none }
 pub fn is_dragging() -> Bool { @drag_start is not none }
 
 fn use_tool(from: Vec2, to: Vec2, goes_on: Bool = false) {
-  if @tool.mark(from, to, pipette.contents, goes_on: goes_on) is some(mark) { bench.add(mark) }
+  made = @tool.mark(
+    from,
+    to,
+    bench.current.dish,
+    pipette.contents,
+    goes_on: goes_on,
+  ) catch WallInTheWay(_) {
+    toasts.show("Another wall is in the way of that gate.")
+    return
+  }
+
+  if made is some(mark) { bench.add(mark) }
 }
 
 // What the tool would cover if it were used now.
 pub fn preview() -> List<Stroke> {
   at = @hover else return []
   if @tool is :trace { return [] }
-  if @tool is :gate { return marks.wings_of(@tool.stroke(@drag_start else at, at)) }
+  if @tool is :gate {
+    return tools.gate_preview(@drag_start else at, at, bench.current.dish)
+  }
+
   if is_dragging() { [Stroke.dot(at, @tool.radius)] } else { [@tool.stroke(at, at)] }
 }
