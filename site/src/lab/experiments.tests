@@ -250,3 +250,20 @@ test "from one cell, most mutants are buried at once, and faster ones are likeli
   expect percent_true(flares.map(((change, _)) => change > 0)) > 28
   expect 60 < flares.size < clones.size / 20
 }
+
+// ## Shades
+
+test "no cell strays more than 30° from its color, though each mutation turns it 14° to 26°" {
+  set_time_limit(3m)
+  var grown = run(each(Experiment.mutants, Experiment.luck), 0, 0)
+  grown.grow_for(75, mutating: Mutagen { frequency: :common })
+  cells = grown.dish.tree.cells
+  expect cells.size == 92_845 and cells.any(cell => cell.strain.mutations >= 3)
+  expect cells.map(cell => cell.strain.shade.hue.abs()).max() is some(0..=30)
+  for cell in cells {
+    mother = cells[cell.parent else continue].strain
+    if cell.strain != mother {
+      expect 14 <= (cell.strain.shade.hue - mother.shade.hue).abs() <= 26
+    }
+  }
+}
