@@ -223,7 +223,7 @@ test "mutants of one blue cell show as other shades" {
   look(tab)
   turns = colors_around(tab, 85, count: 40).map(color => hue_of(color) - F64(Dye.sky.hue))
   expect turns.any(turn => turn < -10.0) and turns.any(turn => turn > 15.0)
-  expect turns.all(turn => turn.abs() < 55.0)
+  expect turns.all(turn => turn.abs() < 40.0)
 }
 
 test "ancestors show as veins, and can be lit alone" {

@@ -15,9 +15,12 @@ pub table Dye | label: Str | hue: Int {
   violet      | "Violet"   | 312
 }
 
+// A shade stays this near to its dye, so that a mutant still looks like one of the family.
+pub const widest_turn = 30
+
 // How far mutations have turned a strain's color from its dye, in degrees of hue and in percent of
 // lightness.
-pub data Shade { hue: Int = 0, lightness: Int = 0 } where -30 <= hue <= 30
+pub data Shade { hue: Int = 0, lightness: Int = 0 } where hue.abs() <= widest_turn
 
 // The angle between two hues, the short way round.
 spec fn hues_apart(a: Int, b: Int) -> Int { min((a - b).floor_mod(360), (b - a).floor_mod(360)) }
@@ -26,14 +29,12 @@ spec fn hues_apart(a: Int, b: Int) -> Int { min((a - b).floor_mod(360), (b - a).
 pub proof fn every_shade_is_nearest_its_own_dye(own: Dye, shade: Shade, other: Dye) {
   require other != own
 
+  claim hues_apart(own.hue + shade.hue, own.hue) <= 30
   claim hues_apart(own.hue + shade.hue, own.hue) < hues_apart(own.hue + shade.hue, other.hue)
 }
 
 // Only `rate` has any effect on growth.
 pub data Strain { dye: Dye, rate: Rate = 100, shade: Shade = Shade {}, mutations: Size = 0 }
-
-// A shade stays this near to its dye, so that a mutant still looks like one of the family.
-const widest_turn = 45
 
 pub data Mutation { turn: Int, lightness: Int, rate_change: Int } where 14 <= turn.abs() <= 26
 
