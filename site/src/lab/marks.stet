@@ -50,6 +50,27 @@ pub spec fn Mark.has_no_yeast_but(self, pipette: Mix) -> Bool {
   }
 }
 
+pub fn Mark.yeast(self) -> Mix? {
+  claim every pipette: Mix {
+    @has_no_yeast_but(pipette) == (result is none or result == pipette)
+  }
+
+  match self {
+    :drop(_, used) | :streak(_, used) | :lone_cell(_, used) => used
+    :wall(_) | :gate(_) | :cut(_) | :food(_) | :wipe(_) => none
+  }
+}
+
+// The same mark in the same place, with other yeast if it has any.
+pub fn Mark.with_yeast(self, pipette: Mix) -> Mark {
+  match self {
+    :drop(stroke, _) => :drop(stroke, pipette)
+    :streak(stroke, _) => :streak(stroke, pipette)
+    :lone_cell(site, _) => :lone_cell(site, pipette)
+    :wall(_) | :gate(_) | :cut(_) | :food(_) | :wipe(_) => self
+  }
+}
+
 pub fn Mark.apply(self, edit target: Culture) {
   claim before Culture.inoculate(_, _, used, _) { @has_no_yeast_but(used) }
   claim if self is :wall(_) | :gate(_) | :cut(_) | :food(_) | :wipe(_) {

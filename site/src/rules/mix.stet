@@ -17,6 +17,21 @@ pub fn Mix.even() -> Mix { Mix { portions: Dye.all.map(dye => Portion { dye }) }
 
 pub fn Mix.total(self) -> Int { @portions.sum(portion => portion.parts) }
 
+pub fn Mix.parts_of(self, dye: Dye) -> Parts {
+  @portions.first_where(portion => portion.dye == dye)?.parts else 0
+}
+
+pub fn Mix.has_same_parts(self, other: Mix) -> Bool {
+  Dye.all.all(dye => @parts_of(dye) == other.parts_of(dye))
+}
+
+// These colors and rates, in the other's parts.
+pub fn Mix.in_parts_of(self, other: Mix) -> Mix {
+  Mix {
+    portions: @portions.map(portion => Portion { ..portion, parts: other.parts_of(portion.dye) }),
+  }
+}
+
 pub spec fn parts_before(mix: Mix, place: Int) -> Int {
   mix.portions[..place.clamp(0, mix.portions.size)].sum(portion => portion.parts)
 }
