@@ -19,7 +19,7 @@ test "a dish that was built by hand can be brought back after starting over" {
   tab.click("Pause")
   cells = figure(tab, "#cells")
   tab.click("Start over with this mix")
-  expect cells > 200 and figure(tab, "#cells") == 0
+  expect cells > 200 and 80 < figure(tab, "#cells") < 160 and figure(tab, "#hour") == 0
   tab.click("Undo")
   expect figure(tab, "#cells") == cells
 }

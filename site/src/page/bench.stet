@@ -5,6 +5,7 @@ import ../lab/census { Census }
 import ../lab/culture { Culture }
 import ../lab/experiments { Experiment }
 import ../lab/marks { Mark }
+import ../lab/remix
 import ./notebook
 import ./pipette { Setting }
 import ./tracer
@@ -25,14 +26,25 @@ pub live has_work = @has_marks_or_results or @has_own_setting
 
 const ticks_per_count = 20
 
-pub fn choose(chosen: Experiment) { set_up(chosen, Setting.of(chosen)) }
-
-// Sets the experiment up from scratch, with whatever is in the pipette.
-pub fn start_over() { set_up(@experiment, pipette.setting) }
-
-fn set_up(chosen: Experiment, setting: Setting) {
+pub fn choose(chosen: Experiment) {
+  setting = Setting.of(chosen)
   switch_to(chosen, setting)
   (@layout, @has_own_marks) = (chosen.layout(setting.contents), false)
+  notebook.clear()
+  pour()
+}
+
+// Repeats the whole layout with what's in the pipette. Earlier results no longer compare with it.
+pub fn start_over() {
+  if @has_marks_or_results { keep_for_undo("Started over with this mix.") }
+  if not remix.has_one_recipe(@layout) {
+    toasts.show(
+      "The drops had different parts, so each kept its own colors and took only the growth rates.",
+      duration: 10s,
+    )
+  }
+
+  @layout = remix.of(@layout, pipette.contents)
   notebook.clear()
   pour()
 }
@@ -81,33 +93,43 @@ data Work {
   earlier_runs: List<Census>,
 }
 
-// Call this before replacing the layout or the notebook, so that they can be brought back.
+// Call this before replacing the layout and the notebook, so that they can be brought back.
 fn switch_to(chosen: Experiment, setting: Setting) {
   if @has_marks_or_results or (@has_own_setting and setting != pipette.setting) {
-    offer_undo(Work {
-      experiment: @experiment,
-      setting: pipette.setting,
-      layout: @layout,
-      has_own_marks: @has_own_marks,
-      grown: @current,
-      history: notebook.history,
-      earlier_runs: notebook.earlier_runs,
-    })
+    keep_for_undo("Your work in “{@experiment.title}” was cleared.")
   }
 
   @experiment = chosen
   pipette.load(setting)
 }
 
-action offer_undo(cleared: Work) {
+fn keep_for_undo(notice: Text) {
+  offer_undo(notice, Work {
+    experiment: @experiment,
+    setting: pipette.setting,
+    layout: @layout,
+    has_own_marks: @has_own_marks,
+    grown: @current,
+    history: notebook.history,
+    earlier_runs: notebook.earlier_runs,
+  })
+}
+
+action offer_undo(notice: Text, cleared: Work) {
   overlap if running
 
-  notice = "Your work in “{cleared.experiment.title}” was cleared."
   if not await toasts.show_with_button(notice, "Undo", duration: 30s) { return }
-  switch_to(cleared.experiment, cleared.setting)
+  if not has_only_started_over(cleared) { switch_to(cleared.experiment, cleared.setting) }
   (@layout, @has_own_marks) = (cleared.layout, cleared.has_own_marks)
   notebook.restore(cleared.history, cleared.earlier_runs)
   put_on_bench(cleared.grown)
+}
+
+// Then going back to that work loses nothing, and needs no Undo of its own.
+fn has_only_started_over(from: Work) -> Bool {
+  (@experiment, pipette.setting) == (from.experiment, from.setting)
+    and @layout == remix.of(from.layout, from.setting.contents)
+    and notebook.earlier_runs.is_empty()
 }
 
 task warn_before_leaving {

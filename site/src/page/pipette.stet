@@ -62,7 +62,7 @@ pub view Pipette() {
     }
     <button
       class="small"
-      data-tip="The pipette only changes new drops"
+      data-tip="Go back to hour 0 with this mix, and keep what you built"
       on.click={bench.start_over()}
     >
       "Start over with this mix"
