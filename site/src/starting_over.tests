@@ -94,3 +94,31 @@ test "undoing a start over can itself be undone, once something has been added" 
   tab.click("Undo")
   expect figure(tab, "#food") == with_more
 }
+
+test "choosing the experiment that's showing clears everything, by a click or a key" {
+  set_time_limit(5m)
+  tab = open_panels()
+  for button in ["Empty dish", "Only Sky", "Yeast"] { tab.click(button) }
+  for key in ["0", "space"] { tab.press_in(css("#dish"), key) }
+  wait(2s)
+  for button in ["Pause", "Run again"] { tab.click(button) }
+  cells = figure(tab, "#cells")
+
+  way = each("click", "enter", "space")
+  if way == "click" { tab.click("Empty dish") } else { tab.press_in("Empty dish", way) }
+  expect figure(tab, "#cells") == 0
+    and tab.count(css(".run")) == 0
+    and tab.value("Gold parts") == "10"
+  tab.click("Undo")
+  expect figure(tab, "#cells") == cells > 80
+}
+
+test "choosing the experiment that's showing pours it again, but a click between two tabs doesn't" {
+  set_time_limit(5m)
+  tab = open_panels()
+  tab.click("Pause")
+  tab.fire_event(css("[role=tablist]"), "click")
+  expect figure(tab, "#hour") == 18
+  tab.click("Pure luck")
+  expect figure(tab, "#hour") == 0
+}
