@@ -1,20 +1,30 @@
 // The panel that chooses an experiment, and says what to look for in it.
+import browser
 import widgets/tabs
 import ../lab/experiments { Experiment }
 import ./bench
 import ./hand
 
+fn choose(experiment: Experiment) {
+  bench.choose(experiment)
+  hand.show_all()
+}
+
+// The tabs keep a click on the selected one to themselves, so this hears it on its way to them.
+fn listen_for_same_choice(panel: HTMLElement) {
+  panel.on_click(click => {
+    if click.target?.as<Element>()?.closest("[aria-selected=true]") is not none { choose(bench.experiment) }
+  }, capture: true)
+}
+
 pub view Lessons() {
-  <section class="lessons">
+  <section class="lessons" on.mount={listen_for_same_choice(element)}>
     <tabs.Tabs
       id="experiments"
       aria-label="Experiments"
       items={Experiment.all}
       selected={bench.experiment}
-      on.select={
-        bench.choose(value)
-        hand.show_all()
-      }
+      on.select={choose(value)}
     >
       view label(experiment) { {experiment.title} }
     </tabs.Tabs>
