@@ -33,7 +33,6 @@ test "a hand-built dish takes the mix, or only its rates once the dabs differ" {
   expect figure(tab, "#hour") == 0 and is_wall(color_at(tab, 0, -60))
   expect percents(tab) == [0, 100, 0, 0, 0] and not has_notice(tab, kept_colors)
   expect tab.texts(css("#pace")) == ["The edge's mean growth rate is 130%."]
-  wait(31s)
 
   for button in ["Only Coral", "Yeast"] { tab.click(button) }
   touch(tab, 60, 0)
@@ -47,7 +46,9 @@ test "a hand-built dish takes the mix, or only its rates once the dabs differ" {
     tab.click("Run again")
   }
 
-  tab.click("Undo")
+  // Both offers of Undo are still showing, and F8 goes to the newer.
+  expect tab.count(role(:button, "Undo")) == 2
+  for key in ["f8", "enter"] { tab.press(key) }
   expect figure(tab, "#cells") == cells
   for _ in 0..2 {
     expect strains_at(tab, -60, 60)
