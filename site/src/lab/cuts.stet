@@ -72,11 +72,8 @@ fn far_side(plate: Dish, start: Vec2, heading: Vec2) -> Vec2 {
   var depth: F32 = 0
   loop {
     from = start + heading * depth
-    deepest = walls_under(plate, Stroke {
-      from,
-      to: from + heading * clearance,
-      radius: gap_radius,
-    })
+    ahead = Stroke { from, to: from + heading * clearance, radius: gap_radius }
+    deepest = walls_under(plate, ahead)
       .map(place => (place - start).dot(heading))
       .filter(along => depth < along <= depth + clearance)
       .max()

@@ -13,7 +13,9 @@ fn choose(experiment: Experiment) {
 // The tabs keep a click on the selected one to themselves, so this hears it on its way to them.
 fn listen_for_same_choice(panel: HTMLElement) {
   panel.on_click(click => {
-    if click.target?.as<Element>()?.closest("[aria-selected=true]") is not none { choose(bench.experiment) }
+    if click.target?.as<Element>()?.closest("[aria-selected=true]") is not none {
+      choose(bench.experiment)
+    }
   }, capture: true)
 }
 
