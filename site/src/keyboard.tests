@@ -28,8 +28,11 @@ fn built_with_every_tool(by_keys: Bool) -> (List<Bool>, Int, Int) {
   for tool in Tool.all {
     // Each tool has a row of its own, but the wipe needs a wall to cut.
     (x, y) = if tool is :wipe { (25.0, 20.0) } else { (0.0, F64(Int(tool) * 20 - 20)) }
+
+    // A tapped gate is long, and any nearer it would be in the way of the dragged one.
+    tapped = (x - (if tool is :gate { 25.0 } else { 15.0 }), y)
     tab.click(tool.label)
-    for (from, to) in [((x - 15.0, y), (x - 15.0, y)), ((x, y), (x + 25.0, y))] {
+    for (from, to) in [(tapped, tapped), ((x, y), (x + 25.0, y))] {
       if by_keys {
         tab.press_in(css("#dish"), "0")
         walk(tab, at, from)
