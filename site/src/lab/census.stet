@@ -6,6 +6,9 @@ import ../rules/pens
 import ../rules/strain { Dye }
 import ./culture
 
+// A dish that's growing is counted this often.
+pub const ticks_per_count = 20
+
 // The number of cells of each dye, in the order of `Dye.all`.
 pub data Tally { counts: List<Int> = List.filled(Dye.all.size, 0) }
 
@@ -32,6 +35,7 @@ pub data Census {
 pub fn Census.of(plate: Dish) -> Census {
   claim result.cells == plate.tree.cells.size and result.food_left == plate.agar.food.sum()
   claim result.founders == plate.tree.cells.count(cell => cell.parent is none)
+  claim result.is_over() == is_over(plate)
 
   cells = plate.tree.cells
   at_edge = edge_of(plate)
@@ -51,16 +55,24 @@ pub fn Census.of(plate: Dish) -> Census {
     food_left: plate.agar.left(),
     edge,
     mean_rate: F64(at_edge.sum(id => cells[id].strain.rate)) / F64(max(at_edge.size, 1)),
-    has_buds: cells.last() is some(youngest)
-      and plate.clock - youngest.born < culture.ticks_per_hour,
-    is_growing: plate.frontier.any(
-      site => plate.ground[site] is :open and plate.agar.food[site] > 0
-    ),
+    has_buds: has_buds(plate),
+    is_growing: is_growing(plate),
   }
+}
+
+fn has_buds(plate: Dish) -> Bool {
+  plate.tree.cells.last() is some(youngest) and plate.clock - youngest.born < culture.ticks_per_hour
+}
+
+fn is_growing(plate: Dish) -> Bool {
+  plate.frontier.any(site => plate.ground[site] is :open and plate.agar.food[site] > 0)
 }
 
 // A run is over once nothing can grow, and the last bud has had an hour to swell.
 pub fn Census.is_over(self) -> Bool { not @is_growing and not @has_buds }
+
+// The same, without the cost of a count.
+pub fn is_over(plate: Dish) -> Bool { not is_growing(plate) and not has_buds(plate) }
 
 // The cells that face open agar count. So do those that have reached the rim, or have grown to a
 // wall in a pen, or else the fastest strain would seem to die out as it arrived. Outside pens,

@@ -3,14 +3,7 @@ import ../rules/strain { Dye, Rate }
 import ./experiments { Experiment }
 import ./marks { Stroke }
 import ./plane
-import ./samples { only }
-
-fn dab(x: F32, pipette: Mix) -> Mark { :drop(Stroke.dot(vec2(x, 0), 8), pipette) }
-
-fn with_rate(take pipette: Mix, dye: Dye, rate: Rate) -> Mix {
-  pipette.portions[Int(dye)].rate = rate
-  pipette
-}
+import ./samples { dab, only, with_rate }
 
 test "dabs that were alike take the whole mix, and the rest stays as it was" {
   pillar = Mark.wall(Stroke.dot(vec2(40, 0), 9))

@@ -3,20 +3,29 @@ import shading { Vec2, vec2 }
 import ../rules/dish { Dish, Ticket }
 import ../rules/lattice { Side }
 import ../rules/mix { Mix, Portion }
-import ../rules/strain { Dye, Strain }
+import ../rules/strain { Dye, Rate, Strain }
 import ./census { Census }
 import ./culture { Culture }
 import ./experiments { Experiment }
 import ./marks { Mark, Stroke, wall_radius }
+import ./protocol { Protocol }
 
 // A test has to pass with any luck, so slow/other-luck.sh tries other numbers here.
 const first_seed = 0
 
-pub fn seeded(seed: Int) -> Culture { Culture(first_seed + seed) }
+pub fn luck(seed: Int) -> Int { first_seed + seed }
+pub fn seeded(seed: Int) -> Culture { Culture(luck(seed)) }
 
 pub fn only(kept: Dye) -> Mix {
   Mix { portions: Dye.all.map(dye => Portion { dye, parts: if dye == kept { 10 } else { 0 } }) }
 }
+
+pub fn with_rate(take pipette: Mix, dye: Dye, rate: Rate) -> Mix {
+  pipette.portions[Int(dye)].rate = rate
+  pipette
+}
+
+pub fn dab(x: F32, pipette: Mix) -> Mark { :drop(Stroke.dot(vec2(x, 0), 8), pipette) }
 
 pub fn wall(from: Vec2, to: Vec2) -> Mark { :wall(Stroke { from, to, radius: wall_radius }) }
 
@@ -24,6 +33,10 @@ pub fn wall(from: Vec2, to: Vec2) -> Mark { :wall(Stroke { from, to, radius: wal
 pub fn square(middle: Vec2, half: F32) -> List<Mark> {
   corners = [vec2(-1, -1), vec2(1, -1), vec2(1, 1), vec2(-1, 1)].map(way => middle + way * half)
   List.filled_by(4, k => wall(corners[k], corners[(k + 1) % 4]))
+}
+
+pub fn protocol_of(experiment: Experiment, added: [Mark] = []) -> Protocol {
+  Protocol { layout: experiment.layout(experiment.mix()) + added, mutating: experiment.mutagen() }
 }
 
 // An experiment at hour 0, with a person's own marks added.

@@ -5,6 +5,7 @@ import ../lab/census { Census }
 import ../lab/culture { Culture }
 import ../lab/experiments { Experiment }
 import ../lab/marks { Mark }
+import ../lab/protocol { Protocol }
 import ../lab/remix
 import ./notebook
 import ./pipette { Setting }
@@ -20,11 +21,11 @@ pub var dish_number = 0
 var layout: List<Mark> = []
 var has_own_marks = false
 
+live set_up = Protocol { layout: @layout, mutating: pipette.mutating }
+
 live has_marks_or_results = @has_own_marks or not notebook.earlier_runs.is_empty()
 live has_own_setting = pipette.setting != Setting.of(@experiment)
 pub live has_work = @has_marks_or_results or @has_own_setting
-
-const ticks_per_count = 20
 
 pub fn choose(chosen: Experiment) {
   setting = Setting.of(chosen)
@@ -55,11 +56,9 @@ pub fn run_again() {
   pour()
 }
 
-fn pour() {
-  var fresh = Culture(Random.below(1 << 40))
-  for mark in @layout { mark.apply(edit fresh) }
-  put_on_bench(fresh)
-}
+fn pour() { put_on_bench(@set_up.pour(new_luck())) }
+
+fn new_luck() -> Int { Random.below(1 << 40) }
 
 fn put_on_bench(take next: Culture) {
   @current = next
@@ -78,7 +77,7 @@ pub fn add(mark: Mark) {
 pub fn tick() {
   if notebook.latest.is_over() { return }
   @current.tick(pipette.mutating)
-  if @current.dish.clock % ticks_per_count == 0 { notebook.record(@current.dish) }
+  if @current.dish.clock % census.ticks_per_count == 0 { notebook.record(@current.dish) }
 }
 
 // ## Keeping a person's work

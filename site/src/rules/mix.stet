@@ -32,6 +32,11 @@ pub fn Mix.in_parts_of(self, other: Mix) -> Mix {
   }
 }
 
+// These colors and parts, with no advantage to any.
+pub fn Mix.leveled(self) -> Mix {
+  Mix { portions: @portions.map(portion => Portion { ..portion, rate: 100 }) }
+}
+
 pub spec fn parts_before(mix: Mix, place: Int) -> Int {
   mix.portions[..place.clamp(0, mix.portions.size)].sum(portion => portion.parts)
 }

@@ -1,0 +1,67 @@
+// All that decides how a dish grows, but for its luck. One seed always gives the same dish.
+import ../rules/strain { Dye, Rate }
+import ./census { Census }
+import ./culture { Culture }
+import ./marks { Mark }
+import ./mutagen { Mutagen }
+
+pub data Protocol { layout: List<Mark>, mutating: Mutagen }
+
+// The dish at hour 0.
+pub fn Protocol.pour(self, seed: Int) -> Culture {
+  var fresh = Culture(seed)
+  for mark in @layout { mark.apply(edit fresh) }
+  fresh
+}
+
+// The dish when its run is over.
+pub fn Protocol.grow(self, seed: Int) -> Culture {
+  var run = @pour(seed)
+  while not census.is_over(run.dish) { grow_until_count(edit run, @mutating) }
+  run
+}
+
+// Each count of that run at which it had an edge.
+pub fn Protocol.chart(self, seed: Int) -> List<Census> {
+  var run = @pour(seed), history = List<Census>()
+  loop {
+    counted = Census.of(run.dish)
+    if counted.edge.total() > 0 { history.push(counted) }
+    if counted.is_over() { return history }
+    grow_until_count(edit run, @mutating)
+  }
+}
+
+fn grow_until_count(edit run: Culture, mutating: Mutagen) {
+  for _ in 0..census.ticks_per_count { run.tick(mutating) }
+}
+
+// The same, with every advantage taken away.
+pub fn Protocol.control(self) -> Protocol {
+  Protocol {
+    layout: @layout.map(mark => if mark.yeast() is some(own) {
+      mark.with_yeast(own.leveled())
+    } else {
+      mark
+    }),
+    mutating: Mutagen { ..@mutating, changes_rate: false },
+  }
+}
+
+// The rates of a color in the drops that have parts of it, slowest first.
+pub fn Protocol.rates_of(self, dye: Dye) -> List<Rate> {
+  var rates = List<Rate>()
+  for mark in @layout {
+    used = mark.yeast() else continue
+    for portion in used.portions {
+      if portion.dye == dye and portion.parts > 0 and not rates.has(portion.rate) {
+        rates.push(portion.rate)
+      }
+    }
+  }
+
+  rates.sorted()
+}
+
+// The colors that a drop has parts of.
+pub fn Protocol.dyes(self) -> List<Dye> { Dye.all.filter(dye => not @rates_of(dye).is_empty()) }
