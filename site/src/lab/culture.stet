@@ -23,14 +23,23 @@ pub type Culture {
   // Less than one ticket is ever carried over to the next tick.
   claim 0 <= @unspent < ticks_per_hour
 
+// No cell has an advantage, or a disadvantage.
+pub spec fn is_level(cells: [Cell]) -> Bool {
+  every cell in cells { cell.strain.rate == 100 }
+}
+
 pub fn Culture.new(seed: Int) -> Culture { Culture { dish: Dish(), luck: random.new(seed) } }
 
 pub fn Culture.feed(edit self, sites: [Site], amount: Food) {
+  claim identical(@dish.tree, old @dish.tree)
+
   for site in sites { @dish.set_food(site, amount) }
   @edits += 1
 }
 
 pub fn Culture.set_walls(edit self, sites: [Site], is_wall: Bool) {
+  claim identical(@dish.tree, old @dish.tree)
+
   for site in sites { @dish.set_wall(site, is_wall) }
   @edits += 1
 }
@@ -50,6 +59,8 @@ pub fn Culture.inoculate(edit self, sites: [Site], pipette: Mix, density: F64) {
   claim if succeeds {
     Culture.dab.calls.size == Rng.chance.calls.count(call => call.result == true)
   }
+
+  claim if pipette.is_level() and is_level(old @dish.tree.cells) { is_level(@dish.tree.cells) }
 
   if pipette.total() == 0 { return }
   for site in sites {
@@ -128,6 +139,10 @@ pub fn Culture.tick(edit self, mutating: Mutagen) {
   // A daughter never changes color, and keeps her mother's rate unless mutations may change it.
   claim every id in old @dish.tree.cells.size..@dish.tree.cells.size {
     takes_after_mother(@dish.tree.cells, id, mutating)
+  }
+
+  claim if not mutating.changes_rate and is_level(old @dish.tree.cells) {
+    is_level(@dish.tree.cells)
   }
 
   @dish.tick()

@@ -1,14 +1,23 @@
 // All that decides how a dish grows, but for its luck. One seed always gives the same dish.
 import ../rules/strain { Dye, Rate }
 import ./census { Census }
-import ./culture { Culture }
+import ./culture { Culture, is_level }
 import ./marks { Mark }
 import ./mutagen { Mutagen }
 
 pub data Protocol { layout: List<Mark>, mutating: Mutagen }
 
+// No yeast in it has an advantage, and no mutation can give one.
+pub spec fn Protocol.is_level(self) -> Bool {
+  not @mutating.changes_rate and every mark in @layout {
+    if mark.yeast() is some(used) { used.is_level() }
+  }
+}
+
 // The dish at hour 0.
 pub fn Protocol.pour(self, seed: Int) -> Culture {
+  claim if @is_level() { is_level(result.dish.tree.cells) }
+
   var fresh = Culture(seed)
   for mark in @layout { mark.apply(edit fresh) }
   fresh
@@ -16,6 +25,9 @@ pub fn Protocol.pour(self, seed: Int) -> Culture {
 
 // The dish when its run is over.
 pub fn Protocol.grow(self, seed: Int) -> Culture {
+  claim census.is_over(result.dish)
+  claim if @is_level() { is_level(result.dish.tree.cells) }
+
   var run = @pour(seed)
   while not census.is_over(run.dish) { grow_until_count(edit run, @mutating) }
   run
@@ -38,6 +50,18 @@ fn grow_until_count(edit run: Culture, mutating: Mutagen) {
 
 // The same, with every advantage taken away.
 pub fn Protocol.control(self) -> Protocol {
+  claim result.is_level() and result.mutating.frequency == @mutating.frequency
+
+  // Every mark keeps its place and its turn, and its yeast keeps its colors and their parts.
+  claim result.layout.size == @layout.size
+  claim every k, mark in result.layout {
+    if @layout[k].yeast() is some(own) {
+      identical(mark.with_yeast(own), @layout[k]) and mark.yeast() == own.leveled()
+    } else {
+      identical(mark, @layout[k])
+    }
+  }
+
   Protocol {
     layout: @layout.map(mark => if mark.yeast() is some(own) {
       mark.with_yeast(own.leveled())
@@ -50,6 +74,14 @@ pub fn Protocol.control(self) -> Protocol {
 
 // The rates of a color in the drops that have parts of it, slowest first.
 pub fn Protocol.rates_of(self, dye: Dye) -> List<Rate> {
+  claim every rate: Rate {
+    result.has(rate) == any mark in @layout {
+      mark.yeast() is some(used) and any portion in used.portions {
+        portion.dye == dye and portion.parts > 0 and portion.rate == rate
+      }
+    }
+  }
+
   var rates = List<Rate>()
   for mark in @layout {
     used = mark.yeast() else continue

@@ -32,8 +32,17 @@ pub fn Mix.in_parts_of(self, other: Mix) -> Mix {
   }
 }
 
+pub spec fn Mix.is_level(self) -> Bool {
+  every portion in @portions { portion.rate == 100 }
+}
+
 // These colors and parts, with no advantage to any.
 pub fn Mix.leveled(self) -> Mix {
+  claim result.is_level() and result.portions.size == @portions.size
+  claim every place, portion in result.portions {
+    portion.dye == @portions[place].dye and portion.parts == @portions[place].parts
+  }
+
   Mix { portions: @portions.map(portion => Portion { ..portion, rate: 100 }) }
 }
 
