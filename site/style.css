@@ -6,7 +6,7 @@ body { margin: 0; background: #0a0e16; }
 
 :root { --font-size: 14px; --hairline: #1d2636; }
 
-.lab { display: grid; grid-template-columns: 18.5rem 1fr 17.5rem; height: 100dvh; background: none; }
+.lab { display: grid; grid-template-columns: 18.5rem 1fr 17.5rem; grid-template-rows: 100dvh; background: none; }
 
 /* The panels */
 .panel { display: flex; flex-direction: column; gap: 1.25rem; padding: 1.25rem; overflow-y: auto; scrollbar-width: thin; }
@@ -78,6 +78,30 @@ h2 { margin: 0; font-size: 0.7rem; font-weight: 600; letter-spacing: 0.09em; tex
 .tag.meeting span { background: #fff3cb; }
 .tag.founder span { font-weight: 400; color: white; background: #0a0e16d0; }
 
+/* A trial has the whole width below the bench, and its words grow with the window for a projector. */
+.panel .trial-buttons { gap: 0.3rem; }
+.trial-buttons > div:first-child { display: flex; gap: 0.35rem; }
+.trial-buttons button { flex: 1; }
+.progress { display: grid; gap: 0.2em; color: #c3cddd; font-variant-numeric: tabular-nums; }
+.progress progress { width: 100%; }
+
+#trial { grid-column: 1 / -1; display: grid; align-content: start; gap: 0.9em; min-width: 0; min-height: 100dvh; padding: 1em 1.5em 2em; border-top: 1px solid var(--hairline); outline: 0; font-size: max(14px, 1.15vw); }
+#trial :is(h2, h3, p, ol, li) { margin: 0; padding: 0; }
+#trial > header { display: flex; flex-wrap: wrap; gap: 0.5em 1em; align-items: center; min-height: 2.6em; }
+#trial h2 { margin-right: auto; font: italic 500 1.6em/1.15 Georgia, "Times New Roman", serif; letter-spacing: 0; text-transform: none; color: inherit; }
+#trial h3 { font-size: 1.1em; }
+#trial .progress small { font-size: 1em; }
+
+.trays { display: grid; grid-template-columns: 1fr 1fr; gap: 1em 2em; }
+.tray hgroup { display: flex; flex-wrap: wrap; gap: 0 0.8em; align-items: baseline; margin-bottom: 0.4em; }
+.tray hgroup p { font-size: 1em; color: #c3cddd; }
+.tray ol { display: grid; grid-template-columns: repeat(10, minmax(0, 1fr)); gap: 0.3em; list-style: none; }
+.tray li > * { position: relative; display: block; width: 100%; font-size: inherit; line-height: 1.2; text-align: center; }
+.tray canvas, .to-come::before { display: block; width: 100%; aspect-ratio: 1; height: auto; box-sizing: border-box; border: 1px solid #4a5a75; border-radius: 50%; }
+.to-come::before { content: ""; margin-bottom: 0.96em; border: 1px dashed #334057; }
+.tray small { display: block; font-size: 0.8em; line-height: 1.2; color: #8b99b0; }
+.tray b { position: absolute; inset: 0 0 1.2em; display: grid; place-content: center; padding: 0 12%; border-radius: 50%; font-size: 0.8em; line-height: 1.1; white-space: normal; background: #0a0e16a0; }
+
 /* In their usual corner, toasts would cover the zoom buttons and the microscope. */
 @media (min-width: 961px) {
   .toasts { --toasts-inset: auto auto 1rem 19.5rem; }
@@ -94,12 +118,18 @@ h2 { margin: 0; font-size: 0.7rem; font-weight: 600; letter-spacing: 0.09em; tex
 
 /* On a narrow screen, the panels' sections line up in one column under the dish. */
 @media (max-width: 960px) {
-  .lab { display: flex; flex-direction: column; gap: 1rem; height: auto; padding: 1rem; }
+  .lab { display: flex; flex-direction: column; gap: 1rem; padding: 1rem; }
   .panel { display: contents; }
   .panel > * { order: 5; }
   .panel > hgroup { order: 0; }
   .stage { order: 1; height: min(100vw, 75dvh); margin-inline: -1rem; }
   .panel > .toolbox { order: 2; }
-  .panel > .controls { order: 3; }
+  .panel > :is(.controls, .trial-buttons) { order: 3; }
   .panel > .kinship { order: 4; }
+  #trial { order: 6; padding-inline: 0; }
+  .trays { grid-template-columns: 1fr; }
+}
+
+@media (max-width: 560px) {
+  .tray ol { grid-template-columns: repeat(5, minmax(0, 1fr)); }
 }

@@ -1,4 +1,5 @@
 // Drift at the Frontier: yeast spreads across a dish, by luck and by advantage.
+import site
 import widgets/toasts
 import widgets/tooltips
 import ./lab/culture { Culture }
@@ -7,12 +8,15 @@ import ./page/keys
 import ./page/lessons { Lessons }
 import ./page/microscope { Microscope }
 import ./page/pipette { Mutations, Pipette }
+import ./page/report { Report, TrialButtons }
 import ./page/results { EarlierRuns, Figures, Shares }
 import ./page/stage { Stage }
 import ./page/toolbox { Toolbox }
 import ./page/tour
 import ./page/tracer { Kinship }
 import ./rules/dish { Dish }
+
+const config = site.Config { wasm: ["site/src/page/grower"] }
 
 // Whatever a handler does, a cell can only come from the lottery or from the pipette.
 claim never uses Dish.bud except [Culture.tick]
@@ -41,12 +45,14 @@ view Page() {
     <Stage/>
     <div class="panel results">
       <Controls/>
+      <TrialButtons/>
       <Figures/>
       <Shares/>
       <EarlierRuns/>
       <Kinship/>
       <Microscope/>
     </div>
+    <Report/>
     <toasts.ToastList/>
     <tooltips.Tooltips/>
   </main>

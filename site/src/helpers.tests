@@ -140,3 +140,22 @@ pub fn place_of(tab: BrowserTab, tag: Str) -> (F64, F64) {
 }
 
 pub fn brightness(color: TestColor) -> Int { max(color.r, max(color.g, color.b)) }
+
+// ## Trials
+
+// How many pictures there are in a tray, or in both.
+pub fn pictures(tab: BrowserTab, tray: Str) -> Int { tab.count(css("#trial {tray} canvas")) }
+
+// In a test, a worker takes 10 ms for each dish.
+pub fn wait_for_pictures(tab: BrowserTab, count: Int) {
+  for _ in 0..200 {
+    if pictures(tab, ".tray") < count { wait(5ms) }
+  }
+
+  expect pictures(tab, ".tray") == count
+}
+
+pub fn finish_trial(tab: BrowserTab) {
+  wait(500ms)
+  expect pictures(tab, ".tray") == 40
+}

@@ -7,9 +7,11 @@ import ../lab/experiments { Experiment }
 import ../lab/marks { Mark }
 import ../lab/protocol { Protocol }
 import ../lab/remix
+import ../lab/trial { Trial }
 import ./notebook
 import ./pipette { Setting }
 import ./tracer
+import ./trials
 
 pub var experiment = Experiment.luck
 pub var current = Culture(0)
@@ -54,6 +56,17 @@ pub fn start_over() {
 pub fn run_again() {
   notebook.turn_page()
   pour()
+}
+
+// Grows what "Run again" would pour, many times over and off the bench. Gives false if it's refused.
+pub fn run_trial() -> Bool {
+  if @set_up.dyes().is_empty() {
+    toasts.show("A trial needs yeast. Dab some in the dish first.")
+    return false
+  }
+
+  trials.start(Trial { title: @experiment.title, given: @set_up, luck: new_luck() })
+  true
 }
 
 fn pour() { put_on_bench(@set_up.pour(new_luck())) }

@@ -2,6 +2,7 @@
 import ../lab/ancestry { Trace }
 import ../lab/census { Census }
 import ../lab/culture
+import ../lab/trial { Tray, Trial, Turn }
 import ../rules/pedigree { Cell }
 import ../rules/strain { Dye, Strain }
 
@@ -52,4 +53,27 @@ pub fn survivors(counted: Census) -> Text {
 
 pub fn shares(counted: Census) -> Text {
   Dye.all.map(dye => "{dye.label} {counted.edge.percent(dye).to_fixed(0)}%").join(", ")
+}
+
+// ## Trials
+
+pub fn stage_of(shown: Trial, is_running: Bool) -> Str {
+  if shown.is_complete() { "finished" } else if is_running { "running" } else { "stopped" }
+}
+
+pub fn progress(shown: Trial, is_running: Bool) -> Text {
+  dishes = shown.counts(:dishes).size.with_noun("dish", "dishes")
+  controls = shown.counts(:controls).size.with_noun("control", "controls")
+  if shown.is_complete() { return "Finished: {dishes} and {controls}." }
+  if is_running { "Growing: {dishes} and {controls} so far." } else { "Stopped after {dishes} and {controls}." }
+}
+
+pub fn pace_of(shown: Trial, tray: Tray) -> Text {
+  if shown.counts(tray).is_empty() { return "None has finished." }
+  rate = shown.mean_rate(tray) else return "No mean growth rate, since none has an edge."
+  "The edge's mean growth rate is {rate.to_fixed(0)}%."
+}
+
+pub fn label_of(turn: Turn, counted: Census) -> Text {
+  "{trial.name_of(turn)}{if counted.edge.total() == 0 { ": Walled in" } else { "" }}"
 }

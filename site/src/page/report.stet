@@ -1,0 +1,51 @@
+// The button that runs a trial, and the report of it that's below the bench.
+import ../lab/trial { Tray, Trial, turn_count }
+import ./bench
+import ./trays { Pictures }
+import ./trials
+import ./words
+
+fn run() { if bench.run_trial() { show() } }
+
+fn show() {
+  Window.focus("trial")
+  Window.scroll_to("trial")
+}
+
+pub view TrialButtons() {
+  <section class="trial-buttons">
+    <div>
+      <button id="run-trial" data-tip="Grow this dish 20 times, beside 20 controls" on.click={run()}>
+        "Run a trial"
+      </button>
+    </div>
+    if trials.kept is some(shown) { <Progress shown={shown}/> }
+    // This leaves out the count, or a screen reader would read it forty times.
+    <p class="sr-only" role="status">
+      if trials.kept is some(shown) { "The trial is {words.stage_of(shown, trials.is_running)}." }
+    </p>
+  </section>
+}
+
+view Progress(shown: Trial) {
+  <div class="progress">
+    <small>{words.progress(shown, trials.is_running)}</small>
+    if trials.is_running {
+      <progress aria-label="The trial's progress" max={turn_count} value={shown.outcomes.size}></progress>
+    }
+  </div>
+}
+
+pub view Report() {
+  shown = trials.kept else return
+  <section id="trial" tabindex="-1" aria-labelledby="trial-title">
+    <header>
+      <h2 id="trial-title">"A trial of “{shown.title}”"</h2>
+      <Progress shown={shown}/>
+      if trials.is_running { <button on.click={trials.stop()}>"Stop"</button> }
+    </header>
+    <div class="trays">
+      for tray in Tray.all { <Pictures shown={shown} tray={tray} key={shown.luck}/> }
+    </div>
+  </section>
+}

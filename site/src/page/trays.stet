@@ -1,0 +1,44 @@
+// A tray of small pictures, which fills as the trial's dishes are finished.
+import browser
+import ../lab/scores { tray_size }
+import ../lab/trial { Outcome, Tray, Trial, Turn }
+import ../picture/miniature
+import ./words
+
+pub view Pictures(shown: Trial, tray: Tray) {
+  <section class="tray {tray.name}">
+    <hgroup>
+      <h3>{tray.label}</h3>
+      <p>{words.pace_of(shown, tray)}</p>
+    </hgroup>
+    <ol>
+      for place in 0..tray_size {
+        turn = trial.turn_of(tray, place)
+        if shown.outcomes.get(turn) is some(outcome) {
+          <li><Picture turn={turn} outcome={outcome}/></li>
+        } else {
+          <li class="to-come" aria-hidden="true"></li>
+        }
+      }
+    </ol>
+  </section>
+}
+
+view Picture(turn: Turn, outcome: Frozen<Outcome>) {
+  <div role="img" aria-label={words.label_of(turn, outcome.counted)}>
+    <canvas
+      width={miniature.side}
+      height={miniature.side}
+      aria-hidden="true"
+      on.mount={paint(element, outcome.picture)}
+    ></canvas>
+    if outcome.counted.edge.total() == 0 { <b>"Walled in"</b> }
+    <small>"{turn / 2 + 1}"</small>
+  </div>
+}
+
+fn paint(canvas: HTMLCanvasElement, pixels: [u8]) {
+  // This keeps the picture off the GPU, which the browser may take away.
+  pen = canvas.get_context("2d", will_read_frequently: true) else return
+  pen.put_image_data(ImageData(Uint8ClampedArray(pixels), miniature.side), 0, 0)
+}
