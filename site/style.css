@@ -102,6 +102,29 @@ h2 { margin: 0; font-size: 0.7rem; font-weight: 600; letter-spacing: 0.09em; tex
 .tray small { display: block; font-size: 0.8em; line-height: 1.2; color: #8b99b0; }
 .tray b { position: absolute; inset: 0 0 1.2em; display: grid; place-content: center; padding: 0 12%; border-radius: 50%; font-size: 0.8em; line-height: 1.1; white-space: normal; background: #0a0e16a0; }
 
+.standings, .standings :is(table, thead, tr, th, td) { font-size: inherit; background: none; }
+.standings :is(th, td) { min-width: 0; padding: 0.3em 0.6em; vertical-align: top; }
+.standings td:has(.dots) { width: 38%; }
+.standings th { white-space: normal; }
+.entry { line-height: 1.55; font-variant-numeric: tabular-nums; }
+.entry :is(strong, span) { display: block; }
+.entry.color { min-width: 5em; }
+.entry.verdict { min-width: 8.5em; }
+.entry small { font-size: 0.8em; color: #8b99b0; }
+.entry p { white-space: nowrap; }
+.entry p small { display: inline-block; width: 4.3em; }
+.entry.color strong, .entry :is(.better, .worse) { color: var(--dye); }
+.entry .unclear { font-weight: 400; }
+.entry.dots { padding: 0 1em 0 4.5em; }
+.lane { position: relative; height: 1.55em; box-sizing: border-box; border-block: 0.4em solid transparent; background: linear-gradient(90deg, #334057 1px, transparent 0) 0 0 / calc(25% - 0.25px) 100% border-box; }
+.lane small { position: absolute; top: 50%; left: -5.6em; translate: 0 -50%; white-space: nowrap; }
+.lane i { position: absolute; width: 0.6em; height: 0.6em; box-sizing: border-box; translate: -50% -50%; border: 1px solid #0a0e16; border-radius: 50%; background: var(--dye); }
+.lane.of-controls i { border: 0.12em solid var(--dye); background: none; }
+.scale { position: relative; height: 0.9em; line-height: 1; }
+.scale small { position: absolute; translate: -50%; white-space: nowrap; }
+.explanation { display: grid; grid-template-columns: repeat(auto-fit, minmax(16em, 1fr)); gap: 1em 2em; }
+.explanation p { color: #c3cddd; }
+
 /* In their usual corner, toasts would cover the zoom buttons and the microscope. */
 @media (min-width: 961px) {
   .toasts { --toasts-inset: auto auto 1rem 19.5rem; }
@@ -128,6 +151,21 @@ h2 { margin: 0; font-size: 0.7rem; font-weight: 600; letter-spacing: 0.09em; tex
   .panel > .kinship { order: 4; }
   #trial { order: 6; padding-inline: 0; }
   .trays { grid-template-columns: 1fr; }
+}
+
+/* The dots need the room, and their labels name the same two lines. */
+@media (48rem < width <= 960px) {
+  .entry p small { width: 0; font-size: 0; }
+  .standings td:has(.dots) { width: 45%; }
+}
+
+/* This is where the table's rows become cards. */
+@media (max-width: 48rem) {
+  #trial .standings td { flex: 1 1 100%; width: auto; padding: 0.2em 0; }
+  #trial .standings td:has(.mean, .leads, .losses) { flex: 1 1 auto; }
+  #trial .standings td:has(.dots, .mean, .leads, .losses)::before { display: block; float: none; width: auto; margin: 0; font-size: 0.8em; color: #c3cddd; }
+  .entry.color :is(strong, span) { display: inline; }
+  .entry p { font-size: 0.9em; }
 }
 
 @media (max-width: 560px) {

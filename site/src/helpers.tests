@@ -85,6 +85,18 @@ pub fn build_pen(tab: BrowserTab) {
   tab.key_up("space")
 }
 
+// Takes the crosshair from the center through these places and back. The tool is held down from the
+// first to the last, so one place is a tap.
+pub fn use_by_keys(tab: BrowserTab, tool: Str, places: [(F64, F64)]) {
+  tab.click(tool)
+  tab.press_in(css("#dish"), "0")
+  walk(tab, (0.0, 0.0), places[0])
+  tab.key_down("space")
+  for k in 1..places.size { walk(tab, places[k - 1], places[k]) }
+  tab.key_up("space")
+  walk(tab, places[places.size - 1], (0.0, 0.0))
+}
+
 pub fn color_at(tab: BrowserTab, x: F64, y: F64) -> TestColor {
   (across, down) = pixel_of(tab, x, y)
   tab.color_at(css("#dish"), across, down)
@@ -158,4 +170,10 @@ pub fn wait_for_pictures(tab: BrowserTab, count: Int) {
 pub fn finish_trial(tab: BrowserTab) {
   wait(500ms)
   expect pictures(tab, ".tray") == 40
+}
+
+// The percents that a color's dots stand for, as a screen reader is told them.
+pub fn dots(tab: BrowserTab, dye: Str, tray: Str) -> List<Int> {
+  label = tab.attribute(css(".{dye} .lane.of-{tray}"), "aria-label") else panic("it has a label")
+  label.replace("%", "").replace(",", "").words().list().filter_map(word => word.to_int())
 }

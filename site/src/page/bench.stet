@@ -58,7 +58,8 @@ pub fn run_again() {
   pour()
 }
 
-// Grows what "Run again" would pour, many times over and off the bench. Gives false if it's refused.
+// Grows what "Run again" would pour, many times over and off the bench. Gives false if it's
+// refused.
 pub fn run_trial() -> Bool {
   if @set_up.dyes().is_empty() {
     toasts.show("A trial needs yeast. Dab some in the dish first.")

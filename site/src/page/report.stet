@@ -1,11 +1,14 @@
 // The button that runs a trial, and the report of it that's below the bench.
 import ../lab/trial { Tray, Trial, turn_count }
 import ./bench
+import ./standings { Explanation, Standings }
 import ./trays { Pictures }
 import ./trials
 import ./words
 
-fn run() { if bench.run_trial() { show() } }
+fn run() {
+  if bench.run_trial() { show() }
+}
 
 fn show() {
   Window.focus("trial")
@@ -15,7 +18,11 @@ fn show() {
 pub view TrialButtons() {
   <section class="trial-buttons">
     <div>
-      <button id="run-trial" data-tip="Grow this dish 20 times, beside 20 controls" on.click={run()}>
+      <button
+        id="run-trial"
+        data-tip="Grow this dish 20 times, beside 20 controls"
+        on.click={run()}
+      >
         "Run a trial"
       </button>
     </div>
@@ -31,13 +38,18 @@ view Progress(shown: Trial) {
   <div class="progress">
     <small>{words.progress(shown, trials.is_running)}</small>
     if trials.is_running {
-      <progress aria-label="The trial's progress" max={turn_count} value={shown.outcomes.size}></progress>
+      <progress
+        aria-label="The trial's progress"
+        max={turn_count}
+        value={shown.outcomes.size}
+      ></progress>
     }
   </div>
 }
 
 pub view Report() {
   shown = trials.kept else return
+
   <section id="trial" tabindex="-1" aria-labelledby="trial-title">
     <header>
       <h2 id="trial-title">"A trial of “{shown.title}”"</h2>
@@ -47,5 +59,7 @@ pub view Report() {
     <div class="trays">
       for tray in Tray.all { <Pictures shown={shown} tray={tray} key={shown.luck}/> }
     </div>
+    <Standings shown={shown}/>
+    <Explanation/>
   </section>
 }

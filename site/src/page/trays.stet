@@ -6,7 +6,7 @@ import ../picture/miniature
 import ./words
 
 pub view Pictures(shown: Trial, tray: Tray) {
-  <section class="tray {tray.name}">
+  <section class="tray of-{tray.name}">
     <hgroup>
       <h3>{tray.label}</h3>
       <p>{words.pace_of(shown, tray)}</p>

@@ -2,9 +2,10 @@
 import ../lab/ancestry { Trace }
 import ../lab/census { Census }
 import ../lab/culture
+import ../lab/scores { Score }
 import ../lab/trial { Tray, Trial, Turn }
 import ../rules/pedigree { Cell }
-import ../rules/strain { Dye, Strain }
+import ../rules/strain { Dye, Rate, Strain }
 
 pub const letters = ["A", "B"]
 
@@ -65,7 +66,11 @@ pub fn progress(shown: Trial, is_running: Bool) -> Text {
   dishes = shown.counts(:dishes).size.with_noun("dish", "dishes")
   controls = shown.counts(:controls).size.with_noun("control", "controls")
   if shown.is_complete() { return "Finished: {dishes} and {controls}." }
-  if is_running { "Growing: {dishes} and {controls} so far." } else { "Stopped after {dishes} and {controls}." }
+  if is_running {
+    "Growing: {dishes} and {controls} so far."
+  } else {
+    "Stopped after {dishes} and {controls}."
+  }
 }
 
 pub fn pace_of(shown: Trial, tray: Tray) -> Text {
@@ -76,4 +81,17 @@ pub fn pace_of(shown: Trial, tray: Tray) -> Text {
 
 pub fn label_of(turn: Turn, counted: Census) -> Text {
   "{trial.name_of(turn)}{if counted.edge.total() == 0 { ": Walled in" } else { "" }}"
+}
+
+pub fn rates(used: [Rate]) -> Text {
+  "{if used.size == 1 { "rate" } else { "rates" }} {used.map(rate => "{rate}%").join(", ")}"
+}
+
+pub fn dots(tray: Tray, percents: [F64]) -> Text {
+  if percents.is_empty() { return "{tray.label}: none has finished" }
+  "{tray.label}: {percents.map(percent => "{percent.to_fixed(0)}%").join(", ")}"
+}
+
+pub fn score(scored: Score) -> Text {
+  "score {scored.halves / 2}{if scored.halves % 2 == 1 { ".5" } else { "" }} of {scores.pair_count}"
 }

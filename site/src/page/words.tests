@@ -21,3 +21,8 @@ test "a strain is named by its color and its rate" {
   expect strain_name(Strain { dye: :mint, rate: 92, mutations: 2 })
     == "Mint with 2 mutations, 8% slower"
 }
+
+test "a score shows its half point" {
+  expect score(Score { halves: 619 }) == "score 309.5 of 400"
+  expect score(Score { halves: 620 }) == "score 310 of 400"
+}
