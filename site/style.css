@@ -83,6 +83,7 @@ h2 { margin: 0; font-size: 0.7rem; font-weight: 600; letter-spacing: 0.09em; tex
 .trial-buttons > div:first-child { display: flex; gap: 0.35rem; }
 .trial-buttons button { flex: 1; }
 .progress { display: grid; gap: 0.2em; color: #c3cddd; font-variant-numeric: tabular-nums; }
+.progress .outdated { color: #fff3cb; }
 .progress progress { width: 100%; }
 
 #trial { grid-column: 1 / -1; display: grid; align-content: start; gap: 0.9em; min-width: 0; min-height: 100dvh; padding: 1em 1.5em 2em; border-top: 1px solid var(--hairline); outline: 0; font-size: max(14px, 1.15vw); }

@@ -25,7 +25,10 @@ var has_own_marks = false
 
 live set_up = Protocol { layout: @layout, mutating: pipette.mutating }
 
-live has_marks_or_results = @has_own_marks or not notebook.earlier_runs.is_empty()
+pub live has_changed_since_trial = trials.kept is some(kept) and kept.given != @set_up
+
+live has_results = not notebook.earlier_runs.is_empty() or trials.kept is not none
+live has_marks_or_results = @has_own_marks or @has_results
 live has_own_setting = pipette.setting != Setting.of(@experiment)
 pub live has_work = @has_marks_or_results or @has_own_setting
 
@@ -34,6 +37,7 @@ pub fn choose(chosen: Experiment) {
   switch_to(chosen, setting)
   (@layout, @has_own_marks) = (chosen.layout(setting.contents), false)
   notebook.clear()
+  trials.clear()
   pour()
 }
 
@@ -49,6 +53,7 @@ pub fn start_over() {
 
   @layout = remix.of(@layout, pipette.contents)
   notebook.clear()
+  trials.clear()
   pour()
 }
 
@@ -104,9 +109,10 @@ data Work {
   grown: Culture,
   history: List<Census>,
   earlier_runs: List<Census>,
+  trial: Trial?,
 }
 
-// Call this before replacing the layout and the notebook, so that they can be brought back.
+// Call this before replacing the layout and the results, so that they can be brought back.
 fn switch_to(chosen: Experiment, setting: Setting) {
   if @has_marks_or_results or (@has_own_setting and setting != pipette.setting) {
     keep_for_undo("Your work in “{@experiment.title}” was cleared.")
@@ -125,6 +131,7 @@ fn keep_for_undo(notice: Text) {
     grown: @current,
     history: notebook.history,
     earlier_runs: notebook.earlier_runs,
+    trial: trials.kept,
   })
 }
 
@@ -135,6 +142,7 @@ action offer_undo(notice: Text, cleared: Work) {
   if not has_only_started_over(cleared) { switch_to(cleared.experiment, cleared.setting) }
   (@layout, @has_own_marks) = (cleared.layout, cleared.has_own_marks)
   notebook.restore(cleared.history, cleared.earlier_runs)
+  trials.restore(cleared.trial)
   put_on_bench(cleared.grown)
 }
 
@@ -142,11 +150,11 @@ action offer_undo(notice: Text, cleared: Work) {
 fn has_only_started_over(from: Work) -> Bool {
   (@experiment, pipette.setting) == (from.experiment, from.setting)
     and @layout == remix.of(from.layout, from.setting.contents)
-    and notebook.earlier_runs.is_empty()
+    and not @has_results
 }
 
 task warn_before_leaving {
-  run while @has_work or offer_undo.running
+  run while @has_work or offer_undo.running or trials.is_offering_undo
 
   await router.ask_before_leaving("Leave, and lose your work?")
 }

@@ -11,20 +11,29 @@ fn run() {
 }
 
 fn show() {
+  trials.put_away(false)
   Window.focus("trial")
   Window.scroll_to("trial")
+}
+
+fn put_away() {
+  trials.put_away(true)
+  Window.scroll_to("dish")
+  Window.focus("show-trial")
 }
 
 pub view TrialButtons() {
   <section class="trial-buttons">
     <div>
       <button
-        id="run-trial"
         data-tip="Grow this dish 20 times, beside 20 controls"
         on.click={run()}
       >
         "Run a trial"
       </button>
+      if trials.kept is not none {
+        <button id="show-trial" on.click={show()}>"Show the trial"</button>
+      }
     </div>
     if trials.kept is some(shown) { <Progress shown={shown}/> }
     // This leaves out the count, or a screen reader would read it forty times.
@@ -37,6 +46,9 @@ pub view TrialButtons() {
 view Progress(shown: Trial) {
   <div class="progress">
     <small>{words.progress(shown, trials.is_running)}</small>
+    if bench.has_changed_since_trial {
+      <small class="outdated">"This trial is of the dish as it was, before your changes."</small>
+    }
     if trials.is_running {
       <progress
         aria-label="The trial's progress"
@@ -49,12 +61,14 @@ view Progress(shown: Trial) {
 
 pub view Report() {
   shown = trials.kept else return
+  if trials.is_put_away { return }
 
   <section id="trial" tabindex="-1" aria-labelledby="trial-title">
     <header>
       <h2 id="trial-title">"A trial of “{shown.title}”"</h2>
       <Progress shown={shown}/>
       if trials.is_running { <button on.click={trials.stop()}>"Stop"</button> }
+      <button on.click={put_away()}>"Put away"</button>
     </header>
     <div class="trays">
       for tray in Tray.all { <Pictures shown={shown} tray={tray} key={shown.luck}/> }

@@ -5,14 +5,37 @@ import ../lab/trial { Trial, turn_count }
 import ./grower
 
 pub var kept: Trial? = none
+pub var is_put_away = false
 pub live is_running = grow.running
+pub live is_offering_undo = offer_undo.running
 
 pub fn start(fresh: Trial) {
-  @kept = fresh
+  take_the_place(fresh)
   grow(fresh)
 }
 
 pub fn stop() { grow.stop() }
+pub fn put_away(is_away: Bool) { @is_put_away = is_away }
+pub fn clear() { restore(none) }
+
+// One that was running comes back stopped.
+pub fn restore(take other: Trial?) {
+  stop()
+  (@kept, @is_put_away) = (other, false)
+}
+
+fn take_the_place(other: Trial) {
+  if @kept is some(cleared) { offer_undo(cleared) }
+  restore(other)
+}
+
+// This brings back only the trial, since the student's own dish has gone on meanwhile.
+action offer_undo(cleared: Trial) {
+  overlap if running
+
+  notice = "Your trial of “{cleared.title}” was replaced."
+  if await toasts.show_with_button(notice, "Undo", duration: 30s) { take_the_place(cleared) }
+}
 
 action grow(fresh: Trial) {
   restart if running
