@@ -63,7 +63,7 @@ h2 { margin: 0; font-size: 0.7rem; font-weight: 600; letter-spacing: 0.09em; tex
 #microscope { display: block; width: 100%; min-width: 0; height: 11rem; border-radius: 0.45rem; }
 
 /* The dish */
-.stage { position: relative; min-width: 0; min-height: 0; overflow: hidden; }
+.stage { grid-area: 1 / 2; position: relative; min-width: 0; min-height: 0; overflow: hidden; }
 #dish { position: absolute; inset: 0; width: 100%; height: 100%; touch-action: none; cursor: crosshair; }
 .no-gpu { position: absolute; inset: 45% 1rem auto; text-align: center; }
 
@@ -71,6 +71,13 @@ h2 { margin: 0; font-size: 0.7rem; font-weight: 600; letter-spacing: 0.09em; tex
 #dish:not(:focus-visible) ~ :is(.crosshair, #dish-keys) { display: none; }
 #dish-keys { position: absolute; inset: 0.5rem 1rem auto; width: fit-content; margin: 0 auto; padding: 0.1em 0.7em; border-radius: 1em; font-size: 0.8rem; background: #0a0e16d0; pointer-events: none; }
 .crosshair { position: absolute; width: 16px; height: 16px; translate: -50% -50%; border: 2px solid white; border-radius: 50%; box-shadow: 0 0 0 2px #000a, inset 0 0 0 1px #000a; pointer-events: none; }
+
+/* The name of a trial's dish and the way back lie over the stage's corners. */
+#opened { grid-area: 1 / 2; z-index: 1; align-self: start; display: flex; gap: 0.5rem; justify-content: space-between; align-items: center; padding: 0.5rem; outline: 0; pointer-events: none; }
+#opened p { margin: 0; padding: 0.1em 0.5em; border-radius: 0.45rem; font: italic 500 1.5rem/1.3 Georgia, "Times New Roman", serif; background: #0a0e16d0; }
+#opened button { flex: none; pointer-events: auto; }
+#opened.waiting + .stage { opacity: 0.25; }
+#opened + .stage #dish-keys { top: 3.25rem; }
 
 /* A tag is a point on its cell, with the words floating beside it. */
 .tag { position: absolute; width: 2px; height: 2px; margin: -1px; pointer-events: none; }
@@ -100,6 +107,7 @@ h2 { margin: 0; font-size: 0.7rem; font-weight: 600; letter-spacing: 0.09em; tex
 .tray li > * { position: relative; display: block; width: 100%; font-size: inherit; line-height: 1.2; text-align: center; }
 .tray canvas, .to-come::before { display: block; width: 100%; aspect-ratio: 1; height: auto; box-sizing: border-box; border: 1px solid #4a5a75; border-radius: 50%; }
 .to-come::before { content: ""; margin-bottom: 0.96em; border: 1px dashed #334057; }
+.tray :is(button:hover, [aria-current=true]) canvas { outline: 2px solid white; }
 .tray small { display: block; font-size: 0.8em; line-height: 1.2; color: #8b99b0; }
 .tray b { position: absolute; inset: 0 0 1.2em; display: grid; place-content: center; padding: 0 12%; border-radius: 50%; font-size: 0.8em; line-height: 1.1; white-space: normal; background: #0a0e16a0; }
 
@@ -146,6 +154,7 @@ h2 { margin: 0; font-size: 0.7rem; font-weight: 600; letter-spacing: 0.09em; tex
   .panel { display: contents; }
   .panel > * { order: 5; }
   .panel > hgroup { order: 0; }
+  #opened { order: 1; align-self: stretch; margin-bottom: -1rem; padding-inline: 0; }
   .stage { order: 1; height: min(100vw, 75dvh); margin-inline: -1rem; }
   .panel > .toolbox { order: 2; }
   .panel > :is(.controls, .trial-buttons) { order: 3; }

@@ -14,6 +14,7 @@ import ./page/stage { Stage }
 import ./page/toolbox { Toolbox }
 import ./page/tour
 import ./page/tracer { Kinship }
+import ./page/viewer { Banner }
 import ./rules/dish { Dish }
 
 const config = site.Config { wasm: ["site/src/page/grower"] }
@@ -42,6 +43,7 @@ view Page() {
       <Pipette/>
       <Mutations/>
     </div>
+    <Banner/>
     <Stage/>
     <div class="panel results">
       <Controls/>

@@ -167,6 +167,14 @@ pub fn wait_for_pictures(tab: BrowserTab, count: Int) {
   expect pictures(tab, ".tray") == count
 }
 
+// A trial of a paused dish, which has this many of its 40 so far.
+pub fn open_with_trial(finished: Int) -> BrowserTab {
+  tab = open_panels()
+  for button in ["Pause", "Run a trial"] { tab.click(button) }
+  wait_for_pictures(tab, finished)
+  tab
+}
+
 pub fn finish_trial(tab: BrowserTab) {
   wait(500ms)
   expect pictures(tab, ".tray") == 40

@@ -1,18 +1,10 @@
 // A trial is the student's work.
 import test_tabs { BrowserTab, css, role, wait }
-import ./helpers { dots, figure, open_panels, pictures, use_by_keys, wait_for_pictures }
+import ./helpers { dots, figure, open_panels, open_with_trial, pictures, use_by_keys, wait_for_pictures }
 
 with test_tabs
 
 const outdated = "This trial is of the dish as it was, before your changes."
-
-// A trial of a paused dish, which has this many of its 40 so far.
-fn open_with_trial(finished: Int) -> BrowserTab {
-  tab = open_panels()
-  for button in ["Pause", "Run a trial"] { tab.click(button) }
-  wait_for_pictures(tab, finished)
-  tab
-}
 
 fn findings(tab: BrowserTab) -> List<Int> {
   ["coral", "gold", "mint"].flat_map(dye => dots(tab, dye, "dishes") + dots(tab, dye, "controls"))

@@ -12,6 +12,7 @@ import ./notebook
 import ./pipette { Setting }
 import ./tracer
 import ./trials
+import ./viewer
 
 pub var experiment = Experiment.luck
 pub var current = Culture(0)
@@ -59,6 +60,7 @@ pub fn start_over() {
 
 // Repeats the whole layout with new luck, and keeps the last result to compare.
 pub fn run_again() {
+  viewer.go_back()
   notebook.turn_page()
   pour()
 }
@@ -94,7 +96,7 @@ pub fn add(mark: Mark) {
 }
 
 pub fn tick() {
-  if notebook.latest.is_over() { return }
+  if viewer.is_away or notebook.latest.is_over() { return }
   @current.tick(pipette.mutating)
   if @current.dish.clock % census.ticks_per_count == 0 { notebook.record(@current.dish) }
 }

@@ -2,6 +2,7 @@
 // other buttons and the wheel move the view.
 import shading { Vec2 }
 import extra/gestures { Motion }
+import extra/zoomable/zoom { Zoom }
 import widgets/toasts
 import ../lab/marks { Stroke }
 import ../lab/tools { Tool, WallInTheWay }
@@ -9,6 +10,7 @@ import ./bench
 import ./framing { Framing }
 import ./pipette
 import ./tracer
+import ./viewer
 
 pub var tool = Tool.trace
 pub var frame = Framing {}
@@ -34,6 +36,7 @@ pub fn resize(width: F64, height: F64) {
 
 pub fn steer(motion: Motion) { @frame.follow(motion) }
 pub fn zoom_by(scale: F64) { @frame.zoom_by(scale) }
+pub fn zoom_to(zoomed: Zoom) { @frame.zoom = zoomed }
 pub fn show_all() { @frame.zoom_by(0.0) }
 
 pub fn aim(point: Vec2) {
@@ -79,10 +82,21 @@ pub fn turn_wheel(event: PointerEvent) {
   steer(gestures.wheel(event, always_zooms: true))
 }
 
+// Why the tool can't be used anywhere just now.
+fn hindrance() -> Text? {
+  if viewer.is_away and @tool is not :trace {
+    return "A trial's dish can't be changed. Go back to your own dish to build."
+  }
+
+  @tool.shortage(pipette.contents)
+}
+
 pub fn tap(at: Vec2) {
   if @tool is :trace {
     // Cells are tiny from far away, so a touch needn't be exact.
     tracer.touch(at, F32(1.0 + 3.0 / @frame.zoom.scale))
+  } else if hindrance() is some(reason) {
+    toasts.show(reason)
   } else if @tool.refusal(at, bench.current.dish, pipette.contents) is some(reason) {
     toasts.show(reason)
   } else {
@@ -94,7 +108,7 @@ pub fn drag(from: Vec2, to: Vec2) {
   if from == to { return }
   goes_on = is_dragging()
   if not goes_on { @drag_start = from }
-  if @tool.shortage(pipette.contents) is some(reason) {
+  if hindrance() is some(reason) {
     if not goes_on { toasts.show(reason) }
   } else if @tool is not :gate {
     use_tool(from, to, goes_on: goes_on)
@@ -103,7 +117,9 @@ pub fn drag(from: Vec2, to: Vec2) {
 
 // A gate is straight, so it's only built once both of its ends are known.
 pub fn end_drag(at: Vec2) {
-  if @drag_start.take() is some(from) and @tool is :gate { use_tool(from, at) }
+  if @drag_start.take() is some(from) and @tool is :gate and hindrance() is none {
+    use_tool(from, at)
+  }
 }
 
 pub fn cancel_drag() { @drag_start = none }
@@ -127,7 +143,7 @@ fn use_tool(from: Vec2, to: Vec2, goes_on: Bool = false) {
 // What the tool would cover if it were used now.
 pub fn preview() -> List<Stroke> {
   at = @hover else return []
-  if @tool is :trace { return [] }
+  if @tool is :trace or viewer.is_away { return [] }
   if @tool is :gate {
     return tools.gate_preview(@drag_start else at, at, bench.current.dish)
   }

@@ -3,8 +3,8 @@ import browser
 import shading { Camera2d, Vec2, exp, vec2 }
 import ../lab/plane
 import ../rules/pedigree { Cell }
-import ./bench
 import ./hand
+import ./viewer
 
 pub var screen: HTMLCanvasElement? = none
 var focus = Vec2.zero()
@@ -17,7 +17,7 @@ const newest_count = 500
 pub fn follow(seconds: F32) {
   if hand.hover is some(point) and point.length() < plane.dish_radius {
     @focus = point
-  } else if nearest_bud(bench.current.dish.tree.cells, @focus) is some(bud) {
+  } else if viewer.with_shown(shown => nearest_bud(shown.dish.tree.cells, @focus)) is some(bud) {
     @focus = bud.mix(@focus, exp(-seconds * 1.5))
   }
 }

@@ -4,6 +4,7 @@ import ./bench
 import ./standings { Explanation, Standings }
 import ./trays { Pictures }
 import ./trials
+import ./viewer
 import ./words
 
 fn run() {
@@ -12,7 +13,7 @@ fn run() {
 
 fn show() {
   trials.put_away(false)
-  Window.focus("trial")
+  Window.focus(if viewer.chosen is some(turn) { "picture-{turn}" } else { "trial" })
   Window.scroll_to("trial")
 }
 
@@ -25,10 +26,7 @@ fn put_away() {
 pub view TrialButtons() {
   <section class="trial-buttons">
     <div>
-      <button
-        data-tip="Grow this dish 20 times, beside 20 controls"
-        on.click={run()}
-      >
+      <button data-tip="Grow this dish 20 times, beside 20 controls" on.click={run()}>
         "Run a trial"
       </button>
       if trials.kept is not none {
@@ -61,6 +59,7 @@ view Progress(shown: Trial) {
 
 pub view Report() {
   shown = trials.kept else return
+
   if trials.is_put_away { return }
 
   <section id="trial" tabindex="-1" aria-labelledby="trial-title">
@@ -73,6 +72,7 @@ pub view Report() {
     <div class="trays">
       for tray in Tray.all { <Pictures shown={shown} tray={tray} key={shown.luck}/> }
     </div>
+    <p class="muted">"Choose a picture to open that dish."</p>
     <Standings shown={shown}/>
     <Explanation/>
   </section>

@@ -3,13 +3,14 @@ import ../lab/census { Census }
 import ../picture/palette
 import ../rules/strain { Dye }
 import ./notebook
+import ./viewer
 import ./words
 
 pub view Figures() {
   <dl class="figures">
-    <div><dt>"Hour"</dt><dd id="hour">"{words.hour_of(notebook.latest.clock)}"</dd></div>
-    <div><dt>"Cells"</dt><dd id="cells">{notebook.latest.cells.with_commas()}</dd></div>
-    <div><dt>"Food left"</dt><dd id="food">{notebook.latest.food_left.with_commas()}</dd></div>
+    <div><dt>"Hour"</dt><dd id="hour">"{words.hour_of(viewer.latest.clock)}"</dd></div>
+    <div><dt>"Cells"</dt><dd id="cells">{viewer.latest.cells.with_commas()}</dd></div>
+    <div><dt>"Food left"</dt><dd id="food">{viewer.latest.food_left.with_commas()}</dd></div>
   </dl>
 }
 
@@ -24,20 +25,20 @@ pub view Shares() {
       aria-label="Each color's share of the edge over time"
     >
       for dye in Dye.all {
-        <polygon points={band(notebook.history, dye)} fill={palette.color_of(dye)}/>
+        <polygon points={band(viewer.history, dye)} fill={palette.color_of(dye)}/>
       }
     </svg>
     <ul class="legend">
       for dye in Dye.all {
         <li style.border-color={palette.color_of(dye)}>
           <small>"{dye.label} "</small>
-          "{notebook.latest.edge.percent(dye).to_fixed(0)}%"
+          "{viewer.latest.edge.percent(dye).to_fixed(0)}%"
         </li>
       }
     </ul>
-    <p id="families">{words.survivors(notebook.latest)}</p>
-    if notebook.latest.edge.total() > 0 {
-      <p id="pace">"The edge's mean growth rate is {notebook.latest.mean_rate.to_fixed(0)}%."</p>
+    <p id="families">{words.survivors(viewer.latest)}</p>
+    if viewer.latest.edge.total() > 0 {
+      <p id="pace">"The edge's mean growth rate is {viewer.latest.mean_rate.to_fixed(0)}%."</p>
     }
   </section>
 }

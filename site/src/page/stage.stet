@@ -8,12 +8,12 @@ import ../lab/marks { Stroke }
 import ../picture/ink { Ink }
 import ../picture/painter { Painter }
 import ../picture/threads
-import ./bench
 import ./crosshair { Crosshair }
 import ./framing
 import ./hand
 import ./microscope
 import ./tracer
+import ./viewer
 
 var screen: HTMLCanvasElement? = none
 var has_gpu: Bool? = none
@@ -33,7 +33,7 @@ task find_gpu {
 
 task paint {
   run while @has_gpu == true and @screen is some(canvas)
-  restart on bench.dish_number
+  restart on viewer.showing
 
   var artist = Painter()
   var last_frame: F64? = none
@@ -41,7 +41,7 @@ task paint {
     now = await Window.next_frame()
     microscope.follow(F32((now - (last_frame else now)) / 1000.0))
     last_frame = now
-    artist.catch_up(bench.current, tracer.shows_survivors)
+    viewer.with_shown(shown => artist.catch_up(shown, tracer.shows_survivors))
     draw(artist, canvas)
   }
 }

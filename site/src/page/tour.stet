@@ -4,6 +4,7 @@ import ../lab/experiments { Experiment }
 import ./bench
 import ./notebook
 import ./tracer
+import ./viewer
 
 var is_touring = true
 
@@ -39,9 +40,9 @@ task move_on {
 action show_survivors_of_this_dish() {
   restart if running
 
-  shown = bench.dish_number
+  shown = viewer.showing
   tracer.show_survivors(true)
-  await until bench.dish_number != shown
+  await until viewer.showing != shown
   tracer.show_survivors(false)
 }
 

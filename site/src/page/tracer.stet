@@ -3,12 +3,12 @@ import shading { Vec2 }
 import ../lab/ancestry { Trace }
 import ../lab/plane
 import ../rules/pedigree { Cell, CellId }
-import ./bench
 import ./framing { Framing }
 import ./tags { Kind, Tag, Way }
+import ./viewer
 import ./words
 
-var touched: List<CellId> = []
+pub var touched: List<CellId> = []
 pub var traced = Trace {}
 
 pub var shows_survivors = false
@@ -19,9 +19,13 @@ pub var progress: F32 = 0
 const drawing_ms = 1100.0
 
 pub fn touch(point: Vec2, reach: F32) {
-  @touched = ancestry.after_touch(@touched, ancestry.cell_near(bench.current.dish, point, reach))
-  @traced = Trace.of(bench.current.dish.tree, @touched)
+  found = viewer.with_shown(shown => ancestry.cell_near(shown.dish, point, reach))
+  trace_from(ancestry.after_touch(@touched, found))
   unroll()
+}
+
+pub fn trace_from(cells: [CellId]) {
+  (@touched, @traced) = (cells, viewer.with_shown(shown => Trace.of(shown.dish.tree, cells)))
 }
 
 pub fn show_survivors(is_shown: Bool) { @shows_survivors = is_shown }

@@ -3,6 +3,7 @@ import browser
 import ../lab/scores { tray_size }
 import ../lab/trial { Outcome, Tray, Trial, Turn }
 import ../picture/miniature
+import ./viewer
 import ./words
 
 pub view Pictures(shown: Trial, tray: Tray) {
@@ -15,7 +16,7 @@ pub view Pictures(shown: Trial, tray: Tray) {
       for place in 0..tray_size {
         turn = trial.turn_of(tray, place)
         if shown.outcomes.get(turn) is some(outcome) {
-          <li><Picture turn={turn} outcome={outcome}/></li>
+          <li><Picture turn={turn} outcome={outcome} on.choose={viewer.open(shown, turn)}/></li>
         } else {
           <li class="to-come" aria-hidden="true"></li>
         }
@@ -24,8 +25,15 @@ pub view Pictures(shown: Trial, tray: Tray) {
   </section>
 }
 
-view Picture(turn: Turn, outcome: Frozen<Outcome>) {
-  <div role="img" aria-label={words.label_of(turn, outcome.counted)}>
+view Picture(turn: Turn, outcome: Frozen<Outcome>, on.choose) {
+  <button
+    id="picture-{turn}"
+    class="plain"
+    aria-label={words.label_of(turn, outcome.counted)}
+    aria-current={viewer.chosen == turn}
+    data-tip={words.shares(outcome.counted)}
+    on.click={on.choose()}
+  >
     <canvas
       width={miniature.side}
       height={miniature.side}
@@ -34,7 +42,7 @@ view Picture(turn: Turn, outcome: Frozen<Outcome>) {
     ></canvas>
     if outcome.counted.edge.total() == 0 { <b>"Walled in"</b> }
     <small>"{turn / 2 + 1}"</small>
-  </div>
+  </button>
 }
 
 fn paint(canvas: HTMLCanvasElement, pixels: [u8]) {

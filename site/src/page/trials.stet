@@ -3,6 +3,7 @@ import worker
 import widgets/toasts
 import ../lab/trial { Trial, turn_count }
 import ./grower
+import ./viewer
 
 pub var kept: Trial? = none
 pub var is_put_away = false
@@ -21,6 +22,7 @@ pub fn clear() { restore(none) }
 // One that was running comes back stopped.
 pub fn restore(take other: Trial?) {
   stop()
+  viewer.go_back()
   (@kept, @is_put_away) = (other, false)
 }
 
