@@ -60,6 +60,10 @@ test "a control opens while the trial runs, and the student's own dish waits as 
   touch_two(tab)
   expect readings(tab) == control
 
+  // Choosing the one that's open doesn't let go of its cells.
+  open_dish(tab, "Control 1")
+  expect readings(tab) == control
+
   tab.click("Back to my dish")
   expect readings(tab) == own and tab.count(css("#opened")) == 0
 

@@ -40,6 +40,7 @@ pub action open(from: Trial, turn: Turn) {
   @chosen = turn
   Window.focus("opened")
   Window.scroll_to("opened")
+  if @opened?.turn == turn { return }
 
   (planned, seed) = from.plan(turn)
   specimen = await worker.run(() => grower.regrow(planned, seed)) else {
