@@ -49,6 +49,7 @@ test "a trial is of the dish as it was after building or other mutations, but no
 
   use_by_keys(tab, "Wall", [(100.0, 0.0)])
   expect tab.has_text(css("#trial header"), outdated)
+  expect tab.texts(role(:status)).has("The trial is stopped. {outdated}")
 }
 
 test "choosing an experiment clears a running trial, and Undo brings it back stopped" {

@@ -7,6 +7,8 @@ import ./trials
 import ./viewer
 import ./words
 
+const outdated = "This trial is of the dish as it was, before your changes."
+
 fn run() {
   if bench.run_trial() { show() }
 }
@@ -37,6 +39,7 @@ pub view TrialButtons() {
     // This leaves out the count, or a screen reader would read it forty times.
     <p class="sr-only" role="status">
       if trials.kept is some(shown) { "The trial is {words.stage_of(shown, trials.is_running)}." }
+      if bench.has_changed_since_trial { " {outdated}" }
     </p>
   </section>
 }
@@ -45,7 +48,7 @@ view Progress(shown: Trial) {
   <div class="progress">
     <small>{words.progress(shown, trials.is_running)}</small>
     if bench.has_changed_since_trial {
-      <small class="outdated">"This trial is of the dish as it was, before your changes."</small>
+      <small class="outdated">{outdated}</small>
     }
     if trials.is_running {
       <progress
