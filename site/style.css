@@ -127,7 +127,7 @@ h2 { margin: 0; font-size: 0.7rem; font-weight: 600; letter-spacing: 0.09em; tex
 .entry.dots { padding: 0 1em 0 4.5em; }
 .lane { position: relative; height: 1.55em; box-sizing: border-box; border-block: 0.4em solid transparent; background: linear-gradient(90deg, #334057 1px, transparent 0) 0 0 / calc(25% - 0.25px) 100% border-box; }
 .lane small { position: absolute; top: 50%; left: -5.6em; translate: 0 -50%; white-space: nowrap; }
-.lane i { position: absolute; width: 0.6em; height: 0.6em; box-sizing: border-box; translate: -50% -50%; border: 1px solid #0a0e16; border-radius: 50%; background: var(--dye); }
+.lane i { position: absolute; width: 0.6em; height: 0.6em; box-sizing: border-box; translate: -50% -50%; border-radius: 50%; background: var(--dye); opacity: 0.85; }
 .lane.of-controls i { border: 0.12em solid var(--dye); background: none; }
 .scale { position: relative; height: 0.9em; line-height: 1; }
 .scale small { position: absolute; translate: -50%; white-space: nowrap; }
