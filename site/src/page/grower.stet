@@ -17,8 +17,8 @@ pub data Specimen { grown: Culture, counted: Census, history: List<Census> }
 
 // This grows it in JavaScript, since a Culture can't be copied out of Wasm.
 pub fn regrow(planned: Protocol, seed: Int) -> Specimen {
-  claim identical(result.grown, planned.grow(seed))
-  claim identical(result.counted, count(planned, seed).counted)
+  claim if planned.grow(seed) returns same { identical(result.grown, same) }
+  claim if count(planned, seed) returns outcome { identical(result.counted, outcome.counted) }
 
   grown = planned.grow(seed)
   Specimen { counted: Census.of(grown.dish), history: chart(planned, seed), grown }
