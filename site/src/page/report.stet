@@ -28,7 +28,7 @@ fn put_away() {
 pub view TrialButtons() {
   <section class="trial-buttons">
     <div>
-      <button data-tip="Grow this dish 20 times, beside 20 controls" on.click={run()}>
+      <button data-tip="Grow your dish 20 times, beside 20 controls" on.click={run()}>
         "Run a trial"
       </button>
       if trials.kept is not none {
