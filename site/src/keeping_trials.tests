@@ -1,6 +1,8 @@
 // A trial is the student's work.
 import test_tabs { BrowserTab, css, role, wait }
-import ./helpers { dots, figure, open_panels, open_with_trial, pictures, use_by_keys, wait_for_pictures }
+import ./helpers {
+  dots, figure, open_panels, open_with_trial, pictures, use_by_keys, wait_for_pictures,
+}
 
 with test_tabs
 
