@@ -52,6 +52,7 @@ h2 { margin: 0; font-size: 0.7rem; font-weight: 600; letter-spacing: 0.09em; tex
 .legend { display: grid; grid-template-columns: repeat(5, 1fr); gap: 0.4rem; margin: 0; padding: 0; list-style: none; }
 .legend li { margin: 0; padding-top: 0.2rem; border-top: 3px solid; font-variant-numeric: tabular-nums; }
 .legend small { display: block; }
+#founders span { white-space: nowrap; }
 
 .panel .runs { flex: none; gap: 0.2rem; max-height: 10.2rem; overflow-y: auto; scrollbar-width: thin; }
 .run { display: grid; grid-template-columns: 1fr 2.5rem; align-items: center; text-align: right; outline-offset: -2px; }

@@ -32,6 +32,15 @@ pub fn percents(tab: BrowserTab) -> List<Int> {
   tab.texts(css(".legend li")).filter_map(item => item.cut(' ').1?.replace("%", "").to_int())
 }
 
+// Each color's founders, in the pipette's order.
+pub fn founders(tab: BrowserTab) -> List<Int> {
+  entries = tab.texts(css("#founders span"))
+  Dye.all.map(dye => {
+    count = entries.filter_map(entry => entry.strip_prefix("{dye.label} ")).first() else return 0
+    count.replace(",", "").to_int() else panic("a color has a number")
+  })
+}
+
 pub fn look(tab: BrowserTab) {
   tab.set_gpu_drawing(true)
   wait(500ms)

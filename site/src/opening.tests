@@ -19,7 +19,7 @@ fn open_dish(tab: BrowserTab, name: Str) {
 // All that the panel says of the dish that's on show.
 fn readings(tab: BrowserTab) -> List<Text> {
   chart = tab.attribute(css(".chart polygon:nth-child(2)"), "points") else panic("it's drawn")
-  tab.texts(css(".figures, .legend, #families, #pace, .touched, .story")) + [chart]
+  tab.texts(css(".figures, .legend, #founders, #families, #pace, .touched, .story")) + [chart]
 }
 
 fn touch_two(tab: BrowserTab) {

@@ -23,7 +23,7 @@ pub fn Tally.percent(self, dye: Dye) -> F64 {
 pub data Census {
   clock: Int = 0,
   cells: Int = 0,
-  founders: Int = 0,
+  founders: Tally = Tally {},
   families: Int = 0,
   food_left: Int = 0,
   edge: Tally = Tally {},
@@ -34,8 +34,9 @@ pub data Census {
 
 pub fn Census.of(plate: Dish) -> Census {
   claim result.cells == plate.tree.cells.size and result.food_left == plate.agar.food.sum()
-  claim result.founders == plate.tree.cells.count(cell => cell.parent is none)
   claim result.is_over() == is_over(plate)
+  claim result.founders.total() == plate.tree.cells.count(cell => cell.parent is none)
+  claim every dye: Dye { result.founders.counts[Int(dye)] == plate.founder_count(dye) }
 
   cells = plate.tree.cells
   at_edge = edge_of(plate)
@@ -50,7 +51,7 @@ pub fn Census.of(plate: Dish) -> Census {
   Census {
     clock: plate.clock,
     cells: cells.size,
-    founders: cells.size - plate.agar.eaten,
+    founders: founders_of(plate),
     families,
     food_left: plate.agar.left(),
     edge,
@@ -58,6 +59,15 @@ pub fn Census.of(plate: Dish) -> Census {
     has_buds: has_buds(plate),
     is_growing: is_growing(plate),
   }
+}
+
+fn founders_of(plate: Dish) -> Tally {
+  var founders = Tally {}
+  for cell in plate.tree.cells {
+    if cell.parent is none { founders.counts[Int(cell.strain.dye)] += 1 }
+  }
+
+  founders
 }
 
 fn has_buds(plate: Dish) -> Bool {

@@ -9,8 +9,9 @@ import ./tools { Tool, WallInTheWay }
 
 test "the census counts cells, founders and each color's share of the edge" {
   counted = Census.of(forked_dish())
-  expect (counted.cells, counted.founders, counted.families, counted.clock) == (7, 2, 2, 300)
-  expect counted.edge.counts == [0, 1, 6, 0, 0]
+  expect (counted.cells, counted.founders.total(), counted.families, counted.clock)
+    == (7, 2, 2, 300)
+  expect counted.founders.counts == [0, 1, 1, 0, 0] and counted.edge.counts == [0, 1, 6, 0, 0]
   expect counted.edge.percent(:mint).round() == 86.0 and counted.mean_rate.round() == 102.0
 }
 
@@ -117,6 +118,9 @@ fn expect_a_plain_count(plate: Dish) {
   counted = Census.of(plate)
   expect (counted.edge, counted.families, counted.is_growing) == (edge, founders.size, can_grow)
   expect (counted.mean_rate * F64(rates.size)).round() == F64(rates.sum())
+
+  dabbed = plate.tree.cells.filter(cell => cell.parent is none)
+  expect counted.founders.counts == Dye.all.map(dye => dabbed.count(cell => cell.strain.dye == dye))
 }
 
 test "the census agrees with a look round every cell" (seed: u32, steps: [Step; 6]) {

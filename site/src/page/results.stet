@@ -1,5 +1,5 @@
 // The figures and the chart of who holds the edge.
-import ../lab/census { Census }
+import ../lab/census { Census, Tally }
 import ../picture/palette
 import ../rules/strain { Dye }
 import ./notebook
@@ -36,11 +36,24 @@ pub view Shares() {
         </li>
       }
     </ul>
+    <Founders founders={viewer.latest.founders}/>
     <p id="families">{words.survivors(viewer.latest)}</p>
     if viewer.latest.edge.total() > 0 {
       <p id="pace">"The edge's mean growth rate is {viewer.latest.mean_rate.to_fixed(0)}%."</p>
     }
   </section>
+}
+
+view Founders(founders: Tally) {
+  if founders.total() == 0 { return }
+  <p id="founders">
+    "Founders:"
+    for place, dye in Dye.all.filter(dye => founders.counts[Int(dye)] > 0) key dye {
+      if place > 0 { "," }
+      " "
+      <span>"{dye.label} {founders.counts[Int(dye)].with_commas()}"</span>
+    }
+  </p>
 }
 
 pub view EarlierRuns() {

@@ -1,5 +1,3 @@
-import ../lab/census { Tally }
-
 test "a band runs along its top and back along its bottom" {
   history = [
     Census { clock: 0, edge: Tally { counts: [1, 1, 1, 1, 1] } },

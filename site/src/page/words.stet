@@ -47,9 +47,10 @@ pub fn kinship(traced: Trace) -> Text {
 }
 
 pub fn survivors(counted: Census) -> Text {
-  if counted.founders == 0 { return "There's no yeast in the dish yet." }
+  founders = counted.founders.total()
+  if founders == 0 { return "There's no yeast in the dish yet." }
   verb = if counted.families == 1 { "has" } else { "have" }
-  "Of {counted.founders.with_noun("founder", "founders")}, {counted.families.with_commas()} still {verb} family at the edge."
+  "Of {founders.with_noun("founder", "founders")}, {counted.families.with_commas()} still {verb} family at the edge."
 }
 
 pub fn shares(counted: Census) -> Text {

@@ -3,7 +3,7 @@
 import ./agar { Agar, Food }
 import ./lattice { Side, Site, site_count }
 import ./pedigree { Cell, CellId, Pedigree }
-import ./strain { Mutation, Rate, Strain }
+import ./strain { Dye, Mutation, Rate, Strain }
 
 // Everything beyond the rim is glass.
 pub type Ground = open | wall | glass | cell(CellId)
@@ -38,7 +38,9 @@ pub type Dish {
   claim every method except [set_food] { @agar.served == old @agar.served }
   claim every method except [set_food, bud] { identical(@agar, old @agar) }
   claim every method except [add_founder, bud] { identical(@tree, old @tree) }
-  claim every method except [add_founder] { founder_count(self) == founder_count(old self) }
+  claim every method except [add_founder] {
+    every dye: Dye { @founder_count(dye) == (old self).founder_count(dye) }
+  }
 
 // No cell ever dies, moves or changes, so an ancestry that has been traced stays true.
 spec fn keeps_its_cells(before: Dish, now: Dish) -> Bool {
@@ -57,7 +59,9 @@ spec fn keeps_its_walls(before: Dish, now: Dish) -> Bool {
   every site, here in now.ground { (here is :wall) == (before.ground[site] is :wall) }
 }
 
-spec fn founder_count(dish: Dish) -> Int { dish.tree.cells.count(cell => cell.parent is none) }
+pub spec fn Dish.founder_count(self, dye: Dye) -> Int {
+  @tree.cells.count(cell => cell.parent is none and cell.strain.dye == dye)
+}
 
 pub fn Dish.new() -> Dish {
   ground =

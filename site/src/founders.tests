@@ -1,0 +1,58 @@
+// The line that gives each color's founders.
+import test_tabs { BrowserTab, becomes_true, css, wait }
+import ./helpers { figure, founders, open_panels, use_by_keys }
+
+with test_tabs
+
+fn line(tab: BrowserTab) -> List<Text> { tab.texts(css("#founders")) }
+
+test "the line adds up every dab and streak, in the pipette's order, and an empty dish has none" {
+  set_time_limit(5m)
+  tab = open_panels()
+  for button in ["Empty dish", "Pause"] { tab.click(button) }
+  expect line(tab).is_empty()
+
+  tab.click("Only Violet")
+  use_by_keys(tab, "Yeast", [(0.0, 0.0)])
+  violet = figure(tab, "#cells")
+  expect line(tab) == ["Founders: Violet {violet}"]
+
+  tab.click("Only Gold")
+  use_by_keys(tab, "Yeast", [(-30.0, 0.0)])
+  use_by_keys(tab, "Yeast", [(-60.0, 30.0), (60.0, 30.0)])
+  gold = figure(tab, "#cells") - violet
+  expect line(tab) == ["Founders: Gold 1,{(gold - 1000).zero_pad(3)}, Violet {violet}"]
+
+  tab.click("Empty dish")
+  expect line(tab).is_empty()
+}
+
+test "the line is the same when the run is over, even with common mutations" {
+  set_time_limit(5m)
+  tab = open_panels()
+  experiment = each("A slight advantage", "One cell")
+  for button in [experiment, "Common", "4×"] { tab.click(button) }
+  (at_first, dabbed) = (line(tab), figure(tab, "#cells"))
+  expect founders(tab).sum() == dabbed
+  if experiment == "One cell" { expect at_first == ["Founders: Sky 1"] }
+
+  expect becomes_true(30s, () => line(tab) != at_first or figure(tab, "#cells") == 92_845)
+  wait(1s)
+  expect line(tab) == at_first
+}
+
+test "on a phone, the line fits under the chart as plain text" {
+  set_time_limit(5m)
+  tab = open_panels()
+  tab.resize(320, 640)
+  tab.click("Pause")
+  (chart, box) = (tab.bounding_box(css(".chart")), tab.bounding_box(css("#founders")))
+  expect founders(tab).all(count => count > 0) and box.y > chart.y + chart.height
+  expect box.x >= 0.0 and box.x + box.width <= 320.0
+  expect not tab.overflows_horizontally(css("#founders"))
+  expect not tab.overflows_horizontally(css("html"))
+
+  // A screen reader skips what's hidden from it, and what's inside a picture.
+  expect tab.count(css("#founders")) == 1
+  expect tab.count(css("[aria-hidden=true] #founders, [role=img] #founders")) == 0
+}
