@@ -21,7 +21,7 @@ const config = site.Config { wasm: ["site/src/page/grower"] }
 
 // Whatever a handler does, a cell can only come from the lottery or from the pipette.
 claim never uses Dish.bud except [Culture.tick]
-claim never uses Dish.add_founder except [Culture.inoculate]
+claim never uses Dish.add_founder except [Culture.inoculate, Culture.streak]
 
 view Page() {
   <main

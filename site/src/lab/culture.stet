@@ -3,6 +3,7 @@ import random { Rng }
 import ../rules/agar { Food }
 import ../rules/dish { Dish, Ticket }
 import ../rules/lattice { Side, Site }
+import ../rules/measure
 import ../rules/mix { Mix }
 import ../rules/pedigree { Cell }
 import ./mutagen { Mutagen }
@@ -44,30 +45,41 @@ pub fn Culture.set_walls(edit self, sites: [Site], is_wall: Bool) {
   @edits += 1
 }
 
-// Each site gets a founder with the chance `density`, and each founder is drawn from the mix.
+// A drop. The founders that land are shared out by the pipette's parts, and scattered at random.
 pub fn Culture.inoculate(edit self, sites: [Site], pipette: Mix, density: F64) {
-  claim never uses Dish.add_founder except [Culture.dab]
-  claim before Culture.dab(_, site, used) { sites.has(site) and used == pipette }
-
-  // Each site has one toss of the same coin, and is dabbed if it wins.
-  claim if pipette.total() > 0 { Rng.chance.calls.size == sites.size }
-  claim before Rng.chance(_, probability) { identical(probability, density) }
-  claim before Culture.dab(_, site, _) {
-    last Rng.chance returned true and site == sites[Rng.chance.calls.size - 1]
-  }
-
-  claim if succeeds {
-    Culture.dab.calls.size == Rng.chance.calls.count(call => call.result == true)
-  }
-
   claim if pipette.is_level() and is_level(old @dish.tree.cells) { is_level(@dish.tree.cells) }
 
   if pipette.total() == 0 { return }
+  landed = @land(sites, density)
+
+  // Ties in the rounding go by the order of the portions, so that has to be left to chance.
+  var shaken = pipette
+  @luck.shuffle(edit shaken.portions)
+  var kinds = measure.strains(shaken, landed.size)
+  @luck.shuffle(edit kinds)
+  for k, site in landed { @dish.add_founder(site, kinds[k]) }
+  @edits += 1
+}
+
+// A slow drag lands a few founders at a time, and rounding those would leave out a rare color. So
+// each founder of a streak is drawn from the mix by itself.
+pub fn Culture.streak(edit self, sites: [Site], pipette: Mix, density: F64) {
+  claim never uses Dish.add_founder except [Culture.dab]
+  claim if pipette.is_level() and is_level(old @dish.tree.cells) { is_level(@dish.tree.cells) }
+
+  if pipette.total() == 0 { return }
+  for site in @land(sites, density) { @dab(site, pipette) }
+  @edits += 1
+}
+
+// The sites that get a founder. Each that's bare agar does so with the chance `density`.
+fn Culture.land(edit self, sites: [Site], density: F64) -> List<Site> {
+  var landed = Set<Site>()
   for site in sites {
-    if @luck.chance(density) { @dab(site, pipette) }
+    if @luck.chance(density) and @dish.ground[site] is :open { landed.add(site) }
   }
 
-  @edits += 1
+  landed.into_list()
 }
 
 // One of all the pipette's numbers is drawn, and whichever portion owns it gets the site.

@@ -134,7 +134,7 @@ test "rich food doubles a colony's speed, and without food it can't grow" {
   expect grown(3, Mix.even(), 6, food: 0).dish.tree.cells.all(cell => cell.parent is none)
 }
 
-test "a drop has each portion's rate, and as many founders as its parts and the density call for" {
+test "a drop or a streak has each portion's rate, and as many founders as its parts and the density call for" {
   pipette = Mix {
     portions: [
       Portion { dye: :violet, parts: 20, rate: 70 },
@@ -147,7 +147,13 @@ test "a drop has each portion's rate, and as many founders as its parts and the 
 
   // The dish has 92,845 sites, so each of the 70 parts should get about 995 founders.
   var culture = samples.seeded(1)
-  culture.inoculate(plane.sites_around(Vec2.zero(), 161), pipette, 0.75)
+  sites = plane.sites_around(Vec2.zero(), 161)
+  if each(true, false) {
+    culture.inoculate(sites, pipette, 0.75)
+  } else {
+    culture.streak(sites, pipette, 0.75)
+  }
+
   for portion in pipette.portions {
     kind = Strain { dye: portion.dye, rate: portion.rate }
     founders = culture.dish.tree.cells.count(cell => cell.strain == kind)

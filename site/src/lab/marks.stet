@@ -73,9 +73,8 @@ pub fn Mark.with_yeast(self, pipette: Mix) -> Mark {
 
 pub fn Mark.apply(self, edit target: Culture) {
   claim before Culture.inoculate(_, _, used, _) { @has_no_yeast_but(used) }
-  claim if self is :wall(_) | :gate(_) | :cut(_) | :food(_) | :wipe(_) {
-    Culture.inoculate never called
-  }
+  claim before Culture.streak(_, _, used, _) { self is :streak(_, _) and @has_no_yeast_but(used) }
+  claim if self is not :drop(_, _) | :lone_cell(_, _) { Culture.inoculate never called }
 
   // A cut only takes wall away.
   claim before Culture.set_walls(_, _, is_wall) { not (is_wall and self is :cut(_)) }
@@ -83,7 +82,7 @@ pub fn Mark.apply(self, edit target: Culture) {
 
   match self {
     :drop(stroke, pipette) => target.inoculate(stroke.sites(), pipette, drop_density)
-    :streak(stroke, pipette) => target.inoculate(stroke.fresh_sites(), pipette, drop_density)
+    :streak(stroke, pipette) => target.streak(stroke.fresh_sites(), pipette, drop_density)
     :lone_cell(site, pipette) => target.inoculate([site], pipette, 1.0)
     :wall(stroke) => target.set_walls(stroke.sites(), true)
     :gate(stroke) => {

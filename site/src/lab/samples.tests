@@ -2,7 +2,7 @@
 import shading { Vec2, vec2 }
 import ../rules/dish { Dish, Ticket }
 import ../rules/lattice { Side }
-import ../rules/mix { Mix, Portion }
+import ../rules/mix { Mix, Parts, Portion }
 import ../rules/strain { Dye, Rate, Strain }
 import ./census { Census }
 import ./culture { Culture }
@@ -18,6 +18,11 @@ pub fn seeded(seed: Int) -> Culture { Culture(luck(seed)) }
 
 pub fn only(kept: Dye) -> Mix {
   Mix { portions: Dye.all.map(dye => Portion { dye, parts: if dye == kept { 10 } else { 0 } }) }
+}
+
+// Each color's parts, in the pipette's order.
+pub fn in_parts(parts: [Parts]) -> Mix {
+  Mix { portions: Dye.all.map(dye => Portion { dye, parts: parts[Int(dye)] }) }
 }
 
 pub fn with_rate(take pipette: Mix, dye: Dye, rate: Rate) -> Mix {
