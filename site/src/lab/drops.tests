@@ -10,6 +10,7 @@ import ./marks { Mark, Stroke }
 import ./plane
 import ./remix
 import ./samples { dab, in_parts, only, poured, protocol_of }
+import ./tools { Tool }
 import ./trial { Trial }
 
 const two_to_one = in_parts([2, 1, 0, 0, 0])
@@ -130,4 +131,41 @@ test "Gold has a ninth of the founders in all 40 of a trial" {
     counts = founders(grown.pour(seed))
     expect counts.sum() > 1200 and (9 * counts[Int(Dye.gold)] - counts.sum()).abs() < 9
   }
+}
+
+// ## Streaks
+
+const rare_gold = in_parts([20, 1, 0, 0, 0])
+
+fn drag(edit run: Culture, from: F32, steps: Int) {
+  for step in 0..steps {
+    at = vec2(from + F32(step) / 2, 0)
+    made = Tool.yeast.mark(at, at + vec2(0.5, 0), run.dish, rare_gold, goes_on: step > 0)
+    (made else panic("the tool leaves a mark")).apply(edit run)
+  }
+}
+
+test "a streak in steps of half a cell has its share of a rare color" {
+  var run = poured(:empty, [], seed: each(0..5))
+  drag(edit run, -120, 480)
+  counts = founders(run)
+  expect 2250 < counts.sum() < 2550 and 3 * counts.sum() < 100 * counts[1] < 7 * counts.sum()
+}
+
+// About five land each time, so rounding them would never give Gold one.
+test "a drag follows the parts from its very start, even on a sliver of bare agar" {
+  set_time_limit(2m)
+  var gold = 0, total = 0
+  for seed in 0..1000 {
+    var run = samples.seeded(seed)
+    run.set_walls(
+      plane.sites_around(Vec2.zero(), 10).filter(site => plane.position(site).x > -7),
+      true,
+    )
+    drag(edit run, 0, 1)
+    gold += founders(run)[1]
+    total += run.dish.tree.cells.size
+  }
+
+  expect 3000 < total < 8000 and 3 * total < 100 * gold < 7 * total
 }

@@ -31,11 +31,12 @@ fn Stroke.fresh_sites(self) -> List<Site> {
   @sites().filter(site => (plane.position(site) - @from).length() > @radius)
 }
 
-// A streak goes on from the end of a drop or another streak. A gate is a wall with a gap in its
-// middle, and a cut is a gap through whatever wall is at a point. A wipe leaves plain agar.
+// A streak is one piece of a drag, and each but the first `goes_on` from the one before. A gate is
+// a wall with a gap in its middle, and a cut is a gap through whatever wall is at a point. A wipe
+// leaves plain agar.
 pub type Mark =
   | drop(Stroke, Mix)
-  | streak(Stroke, Mix)
+  | streak(Stroke, Mix, goes_on: Bool)
   | lone_cell(Site, Mix)
   | wall(Stroke)
   | gate(Stroke)
@@ -45,7 +46,7 @@ pub type Mark =
 
 pub spec fn Mark.has_no_yeast_but(self, pipette: Mix) -> Bool {
   match self {
-    :drop(_, used) | :streak(_, used) | :lone_cell(_, used) => used == pipette
+    :drop(_, used) | :streak(_, used, _) | :lone_cell(_, used) => used == pipette
     :wall(_) | :gate(_) | :cut(_) | :food(_) | :wipe(_) => true
   }
 }
@@ -56,7 +57,7 @@ pub fn Mark.yeast(self) -> Mix? {
   }
 
   match self {
-    :drop(_, used) | :streak(_, used) | :lone_cell(_, used) => used
+    :drop(_, used) | :streak(_, used, _) | :lone_cell(_, used) => used
     :wall(_) | :gate(_) | :cut(_) | :food(_) | :wipe(_) => none
   }
 }
@@ -65,7 +66,7 @@ pub fn Mark.yeast(self) -> Mix? {
 pub fn Mark.with_yeast(self, pipette: Mix) -> Mark {
   match self {
     :drop(stroke, _) => :drop(stroke, pipette)
-    :streak(stroke, _) => :streak(stroke, pipette)
+    :streak(stroke, _, goes_on) => :streak(stroke, pipette, goes_on)
     :lone_cell(site, _) => :lone_cell(site, pipette)
     :wall(_) | :gate(_) | :cut(_) | :food(_) | :wipe(_) => self
   }
@@ -73,7 +74,7 @@ pub fn Mark.with_yeast(self, pipette: Mix) -> Mark {
 
 pub fn Mark.apply(self, edit target: Culture) {
   claim before Culture.inoculate(_, _, used, _) { @has_no_yeast_but(used) }
-  claim before Culture.streak(_, _, used, _) { self is :streak(_, _) and @has_no_yeast_but(used) }
+  claim before Culture.streak(_, _, used, _) { self is :streak(_, _, _) and @has_no_yeast_but(used) }
   claim if self is not :drop(_, _) | :lone_cell(_, _) { Culture.inoculate never called }
 
   // A cut only takes wall away.
@@ -82,7 +83,10 @@ pub fn Mark.apply(self, edit target: Culture) {
 
   match self {
     :drop(stroke, pipette) => target.inoculate(stroke.sites(), pipette, drop_density)
-    :streak(stroke, pipette) => target.streak(stroke.fresh_sites(), pipette, drop_density)
+    :streak(stroke, pipette, goes_on) => {
+      sites = if goes_on { stroke.fresh_sites() } else { stroke.sites() }
+      target.streak(sites, pipette, drop_density)
+    }
     :lone_cell(site, pipette) => target.inoculate([site], pipette, 1.0)
     :wall(stroke) => target.set_walls(stroke.sites(), true)
     :gate(stroke) => {

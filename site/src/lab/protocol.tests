@@ -33,7 +33,8 @@ test "a run ends even if nothing can ever grow, and has nothing to chart" {
 test "with the same luck, a control is poured just as its dish is, but for the rates" {
   experiment = Experiment.all[each(0..Experiment.all.size)]
   fast = with_rate(only(:gold), :gold, 130)
-  streak = Mark.streak(Stroke { from: vec2(40, 0), to: vec2(40, 20), radius: 8 }, fast)
+  streak =
+    Mark.streak(Stroke { from: vec2(40, 0), to: vec2(40, 20), radius: 8 }, fast, goes_on: true)
   given = protocol_of(experiment, added: [dab(-40, with_rate(Mix.even(), :sky, 70)), streak])
   (plate, level) = (given.pour(luck(1)).dish, given.control().pour(luck(1)).dish)
   expect level.ground == plate.ground and level.agar.food == plate.agar.food

@@ -42,7 +42,7 @@ test "every founder has the pipette's rate, and its own drop's color if they dif
   streak = Stroke { from: vec2(0, 0), to: vec2(0, 20), radius: 8 }
   layout = [
     dab(-40, with_rate(only(dyes[0]), dyes[0], 77)),
-    Mark.streak(streak, only(dyes[1])),
+    Mark.streak(streak, only(dyes[1]), goes_on: true),
     Mark.lone_cell(plane.sites_around(vec2(40, 0), 0.5)[0], only(dyes[2])),
   ]
 

@@ -46,8 +46,8 @@ pub fn Tool.mark(
   stroke = @stroke(from, to)
   match self {
     :trace => none
-    :yeast if goes_on => :streak(stroke, pipette)
-    :yeast => :drop(stroke, pipette)
+    :yeast if from == to => :drop(stroke, pipette)
+    :yeast => :streak(stroke, pipette, goes_on)
     :wall => :wall(stroke)
     :gate => gate_mark(from, to, plate)
     :food => :food(stroke)
