@@ -1,6 +1,6 @@
 // The line that gives each color's founders.
 import test_tabs { BrowserTab, becomes_true, css, wait }
-import ./helpers { figure, founders, open_panels, use_by_keys }
+import ./helpers { figure, founders, open_panels, use_by_keys, wait_for_pictures }
 
 with test_tabs
 
@@ -39,6 +39,72 @@ test "the line is the same when the run is over, even with common mutations" {
   expect becomes_true(30s, () => line(tab) != at_first or figure(tab, "#cells") == 92_845)
   wait(1s)
   expect line(tab) == at_first
+}
+
+fn mix_two_to_one(tab: BrowserTab) {
+  tab.click("Only Coral")
+  tab.type("Coral parts", "2")
+  tab.type("Gold parts", "1")
+}
+
+fn two_thirds_of(total: Int) -> Int { (2 * total + 1) / 3 }
+
+test "a tap is measured by itself, among the founders that miss a pillar" {
+  set_time_limit(5m)
+  tab = open_panels()
+  for button in ["Empty dish", "Pause"] { tab.click(button) }
+  use_by_keys(tab, "Wall", [(10.0, 0.0)])
+  mix_two_to_one(tab)
+  use_by_keys(tab, "Yeast", [(0.0, 0.0)])
+  total = figure(tab, "#cells")
+  coral = two_thirds_of(total)
+  expect 50 < total < 110 and line(tab) == ["Founders: Coral {coral}, Gold {total - coral}"]
+
+  tab.click("Only Gold")
+  use_by_keys(tab, "Yeast", [(-80.0, 0.0)])
+  expect line(tab) == ["Founders: Coral {coral}, Gold {figure(tab, "#cells") - coral}"]
+}
+
+test "starting over and running again measure the drop afresh, and Undo brings back its line" {
+  set_time_limit(5m)
+  tab = open_panels()
+  for button in ["Pause", "Run again"] { tab.click(button) }
+  mix_two_to_one(tab)
+  before = line(tab)
+  tab.click("Start over with this mix")
+  var totals = Set<Int>()
+  for _ in 0..6 {
+    total = figure(tab, "#cells")
+    expect founders(tab) == [two_thirds_of(total), total - two_thirds_of(total), 0, 0, 0]
+    totals.add(total)
+    tab.click("Run again")
+  }
+
+  expect totals.size > 1
+  tab.click("Undo")
+  expect line(tab) == before
+}
+
+test "the line is that of a trial's dish while it's open, and then the student's own again" {
+  set_time_limit(5m)
+  tab = open_panels()
+  for button in ["Pause", "A slight advantage", "Run a trial"] { tab.click(button) }
+  wait_for_pictures(tab, 2)
+  tab.click("Stop")
+
+  // This dab isn't in the trial, so the two dishes can't have the same line by luck.
+  tab.click("Only Gold")
+  use_by_keys(tab, "Yeast", [(60.0, 0.0)])
+  own = founders(tab)
+  expect 9 * own[1] - own.sum() > 500
+
+  tab.click("Control 1")
+  wait(15ms)
+  control = founders(tab)
+  expect (9 * control[1] - control.sum()).abs() < 9
+  expect tab.has_text(css("#families"), "Of {control.sum().with_commas()} founders")
+  tab.click("Back to my dish")
+  expect founders(tab) == own
 }
 
 test "on a phone, the line fits under the chart as plain text" {
