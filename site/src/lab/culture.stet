@@ -3,9 +3,9 @@ import random { Rng }
 import ../rules/agar { Food }
 import ../rules/dish { Dish, Ticket }
 import ../rules/lattice { Side, Site }
-import ../rules/measure
 import ../rules/mix { Mix }
 import ../rules/pedigree { Cell }
+import ./measure
 import ./mutagen { Mutagen }
 
 pub const ticks_per_hour = 60
@@ -47,17 +47,43 @@ pub fn Culture.set_walls(edit self, sites: [Site], is_wall: Bool) {
 
 // A drop. The founders that land are shared out by the pipette's parts, and scattered at random.
 pub fn Culture.inoculate(edit self, sites: [Site], pipette: Mix, density: F64) {
+  spec first = old @dish.tree.cells.size
+
+  claim @dish.tree.cells.size >= first
+  claim if pipette.total() > 0 and pipette.lists_each_color_once() {
+    measure.is_measured(@dish.tree.cells[first..].map(cell => cell.strain), pipette)
+  }
+
+  claim every cell in @dish.tree.cells[first..] {
+    cell.parent is none and pipette.has_parts_of(cell.strain)
+  }
+
+  // There's a founder on each site where one landed, and on no other.
+  claim Culture.land.calls.size == Int(pipette.total() > 0)
+  claim before Culture.land(_, offered, chance) { offered == sites and identical(chance, density) }
+  claim every Culture.land returned landed {
+    @dish.tree.cells[first..].map(cell => cell.site) == landed
+  }
+
   claim if pipette.is_level() and is_level(old @dish.tree.cells) { is_level(@dish.tree.cells) }
 
   if pipette.total() == 0 { return }
   landed = @land(sites, density)
+  kinds = measure.out(pipette, landed.size, edit @luck)
+  for k, site in landed {
+    invariant @dish.tree.cells.size == first + k
+    invariant every id, cell in old @dish.tree.cells { @dish.tree.cells[id] == cell }
+    invariant every done in 0..k {
+      @dish.tree.cells[first + done]
+        == Cell { site: landed[done], parent: none, strain: kinds[done], born: @dish.clock }
+    }
 
-  // Ties in the rounding go by the order of the portions, so that has to be left to chance.
-  var shaken = pipette
-  @luck.shuffle(edit shaken.portions)
-  var kinds = measure.strains(shaken, landed.size)
-  @luck.shuffle(edit kinds)
-  for k, site in landed { @dish.add_founder(site, kinds[k]) }
+    invariant every later in k..landed.size { @dish.ground[landed[later]] is :open }
+
+    @dish.add_founder(site, kinds[k])
+  }
+
+  prove @dish.tree.cells[first..].map(cell => cell.strain) == kinds
   @edits += 1
 }
 
@@ -65,17 +91,59 @@ pub fn Culture.inoculate(edit self, sites: [Site], pipette: Mix, density: F64) {
 // each founder of a streak is drawn from the mix by itself.
 pub fn Culture.streak(edit self, sites: [Site], pipette: Mix, density: F64) {
   claim never uses Dish.add_founder except [Culture.dab]
+
+  // Each site where a founder landed is dabbed once, from this pipette.
+  claim Culture.land.calls.size == Int(pipette.total() > 0)
+  claim before Culture.land(_, offered, chance) { offered == sites and identical(chance, density) }
+  claim before Culture.dab(_, site, used) {
+    last Culture.land returned landed
+      and landed.get(Culture.dab.calls.size) == site
+      and used == pipette
+  }
+
+  claim every Culture.land returned landed { Culture.dab.calls.size == landed.size }
+
   claim if pipette.is_level() and is_level(old @dish.tree.cells) { is_level(@dish.tree.cells) }
 
   if pipette.total() == 0 { return }
-  for site in @land(sites, density) { @dab(site, pipette) }
+  landed = @land(sites, density)
+  for k, site in landed {
+    invariant Culture.dab.calls.size == k
+
+    @dab(site, pipette)
+  }
+
   @edits += 1
 }
 
 // The sites that get a founder. Each that's bare agar does so with the chance `density`.
 fn Culture.land(edit self, sites: [Site], density: F64) -> List<Site> {
+  claim identical(self, Culture { ..old self, luck: @luck })
+  claim result.all_distinct(site => site)
+
+  // Each site has one toss of the same coin, and gets a founder just if it wins and is bare.
+  claim Rng.chance.calls.size == sites.size
+  claim before Rng.chance(_, probability) { identical(probability, density) }
+  claim every site: Site {
+    result.has(site)
+      == (@dish.ground[site] is :open
+        and any k, toss in Rng.chance.calls { sites[k] == site and toss.result == true })
+  }
+
   var landed = Set<Site>()
-  for site in sites {
+  for done, site in sites {
+    invariant Rng.chance.calls.size == done
+    invariant every other in landed {
+      @dish.ground[other] is :open
+        and any k in 0..done { sites[k] == other and Rng.chance.calls[k].result == true }
+    }
+
+    invariant every k in 0..done {
+      if Rng.chance.calls[k].result == true and @dish.ground[sites[k]] is :open {
+        landed.has(sites[k])
+      }
+    }
+
     if @luck.chance(density) and @dish.ground[site] is :open { landed.add(site) }
   }
 

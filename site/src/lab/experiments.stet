@@ -35,6 +35,7 @@ pub fn Experiment.lesson(self) -> Str {
 pub fn Experiment.mix(self) -> Mix {
   claim result.portions.size == Dye.all.size
   claim every place, portion in result.portions { portion.dye == Dye.all[place] }
+  claim result.lists_each_color_once()
 
   // A class is never shown an advantage and told that it's luck.
   claim every portion in result.portions {
@@ -70,6 +71,7 @@ pub fn Experiment.mutagen(self) -> Mutagen {
 
 pub fn Experiment.layout(self, pipette: Mix) -> List<Mark> {
   claim every mark in result { mark.has_no_yeast_but(pipette) }
+  claim every mark in result { mark is not :streak(_, _, _) }  // So all its yeast is measured out.
 
   poured = Mark.wipe(Stroke.dot(Vec2.zero(), plane.dish_radius + 1))
   drop = Mark.drop(Stroke.dot(Vec2.zero(), 28), pipette)

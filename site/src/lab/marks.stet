@@ -74,8 +74,12 @@ pub fn Mark.with_yeast(self, pipette: Mix) -> Mark {
 
 pub fn Mark.apply(self, edit target: Culture) {
   claim before Culture.inoculate(_, _, used, _) { @has_no_yeast_but(used) }
-  claim before Culture.streak(_, _, used, _) { self is :streak(_, _, _) and @has_no_yeast_but(used) }
+  claim before Culture.streak(_, _, used, _) {
+    self is :streak(_, _, _) and @has_no_yeast_but(used)
+  }
+
   claim if self is not :drop(_, _) | :lone_cell(_, _) { Culture.inoculate never called }
+  claim if self is :drop(_, _) | :lone_cell(_, _) { Culture.inoculate.calls.size == 1 }
 
   // A cut only takes wall away.
   claim before Culture.set_walls(_, _, is_wall) { not (is_wall and self is :cut(_)) }

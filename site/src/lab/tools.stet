@@ -43,6 +43,9 @@ pub fn Tool.mark(
 ) -> Mark? {
   claim if succeeds and result is some(mark) { mark.has_no_yeast_but(pipette) }
 
+  // Every tap of Yeast is a drop, and so is measured out.
+  claim if self is :yeast and from == to { succeeds and result is some(:drop(_, _)) }
+
   stroke = @stroke(from, to)
   match self {
     :trace => none

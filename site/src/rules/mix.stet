@@ -32,6 +32,14 @@ pub fn Mix.in_parts_of(self, other: Mix) -> Mix {
   }
 }
 
+pub spec fn Mix.lists_each_color_once(self) -> Bool {
+  @portions.all_distinct(portion => portion.dye)
+}
+
+pub spec fn Mix.has_parts_of(self, kind: Strain) -> Bool {
+  any portion in @portions { portion.parts > 0 and portion.strain() == kind }
+}
+
 pub spec fn Mix.is_level(self) -> Bool {
   every portion in @portions { portion.rate == 100 }
 }

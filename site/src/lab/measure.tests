@@ -1,5 +1,5 @@
-import ./mix { Parts, Portion }
-import ./strain { Dye }
+import ../rules/mix { Parts, Portion }
+import ../rules/strain { Dye }
 
 fn mix_of(parts: [Parts]) -> Mix {
   Mix { portions: Dye.all.map(dye => Portion { dye, parts: parts[Int(dye)] }) }
