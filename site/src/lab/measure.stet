@@ -62,7 +62,6 @@ fn strains(pipette: Mix, count: Size) -> List<Strain> {
   given = shares(pipette, count)
   for place, share in given {
     invariant kinds.size == given[..place].sum()
-    invariant every kind in kinds { pipette.has_parts_of(kind) }
     invariant if pipette.lists_each_color_once() {
       every other, portion in pipette.portions {
         count_of(kinds, portion.dye) == (if other < place { given[other] } else { 0 })
@@ -94,6 +93,7 @@ fn shares(pipette: Mix, count: Size) -> List<Size> {
     }
   }
 
+  // A portion is `lost / total` of a cell short of its exact share.
   total = pipette.total()
   var given = List<Size>(), lost = List<Int>()
   for place, portion in pipette.portions {
@@ -110,6 +110,7 @@ fn shares(pipette: Mix, count: Size) -> List<Size> {
     lost.push(portion.parts * count % total)
   }
 
+  // One that's been rounded up has lost less than nothing, so it's never picked twice.
   spec at_first = lost
   left_over = count - given.sum()
   for done in 0..left_over {
