@@ -1,8 +1,9 @@
 // Opening one of a trial's dishes, and going back.
 import test_tabs { BrowserTab, becomes_true, css, role, wait }
 import ./helpers {
-  color_at, dots, dye_of, figure, grow, is_agar, is_wall, is_yeast, look, open_lab, open_panels,
-  open_with_trial, percents, pictures, point_at, through_microscope, use_by_keys, wait_for_pictures,
+  color_at, colors_around, dots, dye_of, figure, grow, is_agar, is_wall, is_yeast, look, open_lab,
+  open_panels, open_with_trial, percents, pictures, point_at, through_microscope, use_by_keys,
+  wait_for_pictures,
 }
 import ./rules/strain { Dye }
 
@@ -166,9 +167,11 @@ test "an opened dish is drawn like its small picture, with its microscope and it
     >= 4
   expect dyes.all(dye => dye is not none) and through_microscope(tab).count(is_yeast) > 12
 
+  // Only the few lines that got through the outer gates cross between the rings of wall.
+  expect colors_around(tab, 85).count(is_yeast) > 20
   tab.click("Show all surviving lines")
   look(tab)
-  expect places.count(((x, y)) => is_yeast(color_at(tab, x, y))) < 3
+  expect colors_around(tab, 85).count(is_yeast) < 6
 
   for button in ["Show all surviving lines", "Back to my dish"] { tab.click(button) }
   look(tab)
