@@ -30,3 +30,29 @@ Each of these follows the rules as they're written, but could mislead a student.
 2. **A tap that slips isn't measured out.** If the mouse moves 5 pixels while it's down, or a finger 11, the dab is a streak, with no notice. The even mix then gave 32, 31, 25, 27 and 39, which is what the last ticket set out to end. Should so short a drag count as a tap?
 3. **"One cell" leaves out every color but the one with the most parts, yet a trial judges them.** Give Gold 9 parts at 130% beside Sky's 10, start over and run a trial. No dish has a Gold founder, but the report lists Gold at "rate 130%" with "no clear difference". Should it say that a color had no founders?
 4. **"Pure luck" keeps its name and lesson after it's given an advantage.** Start over with Gold at 130%. Gold takes the whole edge beside "All five colors grow at the same rate", and the report is headed "A trial of “Pure luck”". Should they say that the dish was changed?
+
+## 2027-01-08, a second look, of 866d549
+
+The code is the same as above, so all of that still stands. I read it, and drove the built page in Chromium on a software GPU, where the first review hadn't. These were right:
+
+- **False verdicts.** 2 of 230 trials of "A straight race" at equal rates had one, which fits "under 2%". There was none in 24 trials, of three experiments, in which mutations could change the rates.
+- **A network that fails.** With the worker's script or its Wasm cut off, a trial stopped or a dish didn't open, and both worked once it was back.
+- **Doing things twice.** Starting over twice and undoing back to a trial, choosing all 40 pictures in a rush, and 150 presses of "Run again". The browser asked before a reload, and the tour reached all seven experiments by itself.
+- **Input.** A drag that's let go off the canvas, a touch on a scrolled page, and shortcuts with the focus on a slider, a switch or a tab. No window that I tried, from 320 pixels up, scrolled sideways.
+- **Odd dishes.** A pen against the glass and a cut in it, and three dishes with 15 walls or pillars each, built and cut by the keys. All nine that I opened from those three trials matched their counts.
+
+I found no wrong count or ancestor, no lost work and no panic. No real GPU, phone, screen reader or other browser was tried.
+
+### Bug
+
+**1. On a phone, the tags "A" and "B" are cut off at the rim.** It's small, since the lines and the words under "Ancestry" are right.
+
+- **Input.** In a window of 390 by 800, let "Pure luck" fill the dish. Touch (-20, -157) and then (20, -157), in cell widths from the center.
+- **Right answer.** Both letters can be read, since they alone say which cell is the panel's A and which is its B. There's room below and beside both cells.
+- **What it did.** Both tags went above their cells, where the top of the picture cuts off 10 of their 18 pixels, and most of each letter. With (158, 0) and (158, 8), B went to the right, and lost 14 of its 20 pixels. A window of 1366 by 650 lost only 2.
+
+### For the owner to decide
+
+1. **A swipe beside the dish counts as a streak, and then starting over won't take the pipette's parts.** On a phone held sideways (844 by 390), choose "Pure luck", "Only Gold" and Yeast. Swipe up on the black margin, as if to scroll. Nothing moves or lands, and there's no notice. Now choose "Only Coral" and start over. The dish has about 285 founders of each color, and says that "the drops had different parts", though only one was ever in it. Without the swipe, they're all Coral. A mouse does the same from (-160, -150) to (-150, -165), and a trial lists a color that was only dragged there. Only choosing an experiment clears it. This is like the first question above, but here no run could ever land a cell. Should a drag that's wholly outside the dish be ignored?
+2. **"Earlier runs" mixes different dishes, and doesn't say so.** Run "Pure luck" to its end twice. Run it again, drag only Gold from (-100, -80) to (100, -80) at hour 0, let it end, and run again. The three bars gave Gold 24%, 5% and 67%, as if luck alone differed. Runs before and after a change to Mutations are mixed too. Starting over clears the bars, and a trial says that it's of the dish as it was. Should the bars be marked in that way?
+3. **A pinch builds if one finger moves before the other lands.** With Yeast chosen, a first finger that had moved 12 pixels left a streak of 179 founders, and at 8 pixels it left none. No Undo takes it back, and Wipe doesn't remove yeast. Should a second finger cancel the stroke?
