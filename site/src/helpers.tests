@@ -1,7 +1,7 @@
 // Steps that the page's tests share. Places are given in cell widths from the center of the dish.
 import colors
 import math { tau }
-import test_tabs { BrowserTab, TestColor, css, open_blank_tab, wait }
+import test_tabs { BrowserTab, TestColor, becomes_true, css, open_blank_tab, wait }
 import ./rules/strain { Dye }
 
 // Frames are slow to draw in a test, so there are few of them, and they're only drawn by `look`.
@@ -41,6 +41,10 @@ pub fn founders(tab: BrowserTab) -> List<Int> {
   })
 }
 
+pub fn has_notice(tab: BrowserTab, words: Str) -> Bool {
+  tab.texts(css(".toast")).any(text => text.contains(words))
+}
+
 pub fn look(tab: BrowserTab) {
   tab.set_gpu_drawing(true)
   wait(500ms)
@@ -51,6 +55,13 @@ pub fn grow(tab: BrowserTab, hours: Int = 1) {
   tab.click("4×")
   wait(250ms * hours)
   tab.click("1×")
+}
+
+// Lets a dish with no walls grow until its run is over.
+pub fn fill_dish(tab: BrowserTab) {
+  tab.click("4×")
+  expect becomes_true(20s, () => figure(tab, "#cells") == 92_845)
+  wait(1s)
 }
 
 // The canvas shows 346 cell widths along its shorter side.

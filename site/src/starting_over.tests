@@ -1,14 +1,10 @@
 // Trying a hand-built dish with another mix.
 import test_tabs { BrowserTab, css, role, wait }
-import ./helpers { color_at, figure, is_wall, look, open_lab, open_panels, percents, touch }
+import ./helpers { color_at, figure, has_notice, is_wall, look, open_lab, open_panels, percents, touch }
 
 with test_tabs
 
 const kept_colors = "each kept its own colors"
-
-fn has_notice(tab: BrowserTab, words: Str) -> Bool {
-  tab.texts(css(".toast")).any(text => text.contains(words))
-}
 
 // The names of the strains that are found at two places, by touching a cell at each.
 fn strains_at(tab: BrowserTab, left: F64, right: F64) -> List<Text> {
