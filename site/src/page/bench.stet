@@ -88,10 +88,10 @@ fn put_on_bench(take next: Culture) {
   notebook.record(@current.dish)
 }
 
-pub fn add(mark: Mark) {
-  @layout.push(mark)
+pub fn add(added: [Mark]) {
+  @layout.extend(added)
   @has_own_marks = true
-  mark.apply(edit @current)
+  for mark in added { mark.apply(edit @current) }
   notebook.record(@current.dish)
 }
 

@@ -4,7 +4,7 @@ import shading { Vec2 }
 import extra/gestures { Motion }
 import extra/zoomable/zoom { Zoom }
 import widgets/toasts
-import ../lab/marks { Stroke }
+import ../lab/marks { Mark, Stroke }
 import ../lab/tools { Tool, WallInTheWay }
 import ./bench
 import ./framing { Framing }
@@ -21,8 +21,10 @@ pub var hover: Vec2? = none
 var pointers = gestures.Pointers()
 var is_steering = false
 
-// Where the tool was put down, while it's being dragged.
-var drag_start: Vec2? = none
+// Until a drag has had room somewhere, its marks are held back, since it may yet be refused.
+data Drag { start: Vec2, has_had_room: Bool = false, held: List<Mark> = [] }
+
+var dragging: Drag? = none
 
 pub fn pick_up(chosen: Tool) {
   @tool = chosen
@@ -100,33 +102,51 @@ pub fn tap(at: Vec2) {
   } else if @tool.refusal(at, bench.current.dish, pipette.contents) is some(reason) {
     toasts.show(reason)
   } else {
-    use_tool(at, at)
+    build(at, at)
   }
 }
 
 pub fn drag(from: Vec2, to: Vec2) {
   if from == to { return }
   goes_on = is_dragging()
-  if not goes_on { @drag_start = from }
+  if not goes_on { @dragging = Drag { start: from } }
   if hindrance() is some(reason) {
     if not goes_on { toasts.show(reason) }
-  } else if @tool is not :gate {
-    use_tool(from, to, goes_on: goes_on)
+  } else if @tool is not :gate and mark_of(from, to, goes_on: goes_on) is some(piece) {
+    add_to_drag(piece, @tool.has_room(from, to, bench.current.dish))
   }
+}
+
+fn add_to_drag(piece: Mark, has_room: Bool) {
+  edit going = @dragging else panic("a drag has begun")
+  going.held.push(piece)
+  if has_room { going.has_had_room = true }
+  if going.has_had_room { bench.add(replace(edit going.held, [])) }
 }
 
 // A gate is straight, so it's only built once both of its ends are known.
 pub fn end_drag(at: Vec2) {
-  if @drag_start.take() is some(from) and @tool is :gate and hindrance() is none {
-    use_tool(from, at)
+  ended = @dragging.take() else return
+  if @tool is :gate and hindrance() is none {
+    if @tool.has_room(ended.start, at, bench.current.dish) {
+      build(ended.start, at)
+    } else {
+      toasts.show(tools.no_room)
+    }
+  } else if not ended.held.is_empty() {
+    toasts.show(tools.no_room)
   }
 }
 
-pub fn cancel_drag() { @drag_start = none }
-pub fn is_dragging() -> Bool { @drag_start is not none }
+pub fn cancel_drag() { @dragging = none }
+pub fn is_dragging() -> Bool { @dragging is not none }
 
-fn use_tool(from: Vec2, to: Vec2, goes_on: Bool = false) {
-  made = @tool.mark(
+fn build(from: Vec2, to: Vec2) {
+  if mark_of(from, to) is some(mark) { bench.add([mark]) }
+}
+
+fn mark_of(from: Vec2, to: Vec2, goes_on: Bool = false) -> Mark? {
+  @tool.mark(
     from,
     to,
     bench.current.dish,
@@ -134,10 +154,8 @@ fn use_tool(from: Vec2, to: Vec2, goes_on: Bool = false) {
     goes_on: goes_on,
   ) catch WallInTheWay(_) {
     toasts.show("Another wall is in the way of that gate.")
-    return
+    none
   }
-
-  if made is some(mark) { bench.add(mark) }
 }
 
 // What the tool would cover if it were used now.
@@ -145,7 +163,7 @@ pub fn preview() -> List<Stroke> {
   at = @hover else return []
   if @tool is :trace or viewer.is_away { return [] }
   if @tool is :gate {
-    return tools.gate_preview(@drag_start else at, at, bench.current.dish)
+    return tools.gate_preview(@dragging?.start else at, at, bench.current.dish)
   }
 
   if is_dragging() { [Stroke.dot(at, @tool.radius)] } else { [@tool.stroke(at, at)] }
