@@ -1,5 +1,6 @@
 // The clock that grows the dish, and its buttons.
 import icons { Icon }
+import ../lab/census { Census }
 import ../lab/culture
 import ./bench
 import ./notebook
@@ -12,6 +13,9 @@ table Speed | label: Str | hours_per_second: F64 {
 
 var speed = Speed.usual
 var is_paused = false
+
+// The figures beside a paused dish are its true ones.
+tested claim if @is_paused { notebook.latest == Census.of(bench.current.dish) }
 
 pub fn toggle_pause() { @is_paused = not @is_paused }
 
