@@ -17,7 +17,10 @@ var is_paused = false
 // The figures beside a paused dish are its true ones.
 tested claim if @is_paused { notebook.latest == Census.of(bench.current.dish) }
 
-pub fn toggle_pause() { @is_paused = not @is_paused }
+pub fn toggle_pause() {
+  @is_paused = not @is_paused
+  if @is_paused { notebook.record(bench.current.dish) }
+}
 
 task grow {
   var last_frame = await Window.next_frame(), ticks_due = 0.5
