@@ -3,8 +3,8 @@ import random { Rng }
 import shading { vec2 }
 import test_tabs { BrowserTab, becomes_true, css, wait }
 import ./helpers {
-  drag, figure, fill_dish, founders, has_notice, open_lab, open_panels, pixel_of, point_at,
-  use_by_keys, walk,
+  drag, figure, fill_dish, founders, has_notice, is_said_to_be_changed, open_lab, open_panels,
+  pixel_of, point_at, use_by_keys, walk,
 }
 import ./lab/plane
 import ./lab/tools { Tool }
@@ -46,6 +46,7 @@ test "a drag across a full dish is refused once, by mouse, finger or keys, and s
     }
   }
 
+  expect not is_said_to_be_changed(tab)
   for button in ["1×", "Run again"] { tab.click(button) }
   counts = founders(tab).sorted()
   expect counts[4] - counts[0] <= 1 and figure(tab, "#food") == 185_690

@@ -1,7 +1,7 @@
 // Steps that the page's tests share. Places are given in cell widths from the center of the dish.
 import colors
 import math { tau }
-import test_tabs { BrowserTab, TestColor, becomes_true, css, open_blank_tab, wait }
+import test_tabs { BrowserTab, TestColor, becomes_true, css, open_blank_tab, role, wait }
 import ./rules/strain { Dye }
 
 // Frames are slow to draw in a test, so there are few of them, and they're only drawn by `look`.
@@ -43,6 +43,11 @@ pub fn founders(tab: BrowserTab) -> List<Int> {
 
 pub fn has_notice(tab: BrowserTab, words: Str) -> Bool {
   tab.texts(css(".toast")).any(text => text.contains(words))
+}
+
+// The line is a status, so that a screen reader announces it.
+pub fn is_said_to_be_changed(tab: BrowserTab) -> Bool {
+  tab.texts(role(:status)).has("You've changed this dish, so this may no longer be true.")
 }
 
 pub fn look(tab: BrowserTab) {

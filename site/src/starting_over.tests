@@ -1,6 +1,8 @@
 // Trying a hand-built dish with another mix.
 import test_tabs { BrowserTab, css, role, wait }
-import ./helpers { color_at, figure, has_notice, is_wall, look, open_lab, open_panels, percents, touch }
+import ./helpers {
+  color_at, figure, has_notice, is_wall, look, open_lab, open_panels, percents, touch,
+}
 
 with test_tabs
 
