@@ -1,6 +1,9 @@
 // An experiment's lesson is never shown for a changed dish without saying so.
+import random
 import test_tabs { BrowserTab, css, role, wait }
 import ./helpers { is_said_to_be_changed, open_panels, use_by_keys, wait_for_pictures }
+import ./lab/experiments { Experiment }
+import ./lab/mutagen { Frequency }
 
 with test_tabs
 
@@ -70,4 +73,80 @@ test "on a phone, the line fits right under the lesson" {
   expect line.x >= 0.0 and line.x + line.width <= 320.0
   expect not tab.overflows_horizontally(css(".changed"))
   expect not tab.overflows_horizontally(css("html"))
+}
+
+// ## Any change
+
+type Step = slide_rate | slide_parts | start_over | frequency | switch | build | run_again | choose
+
+// Which of the pipette's sliders are away from where the experiment had them.
+data Moved { rate: Bool = false, parts: Bool = false }
+
+data Changes {
+  pipette: Moved = Moved {},
+  dish: Moved = Moved {},
+  frequency: Bool = false,
+  switch: Bool = false,
+  built: Bool = false,
+}
+
+test "after any steps in any experiment, the line shows just if the dish or Mutations differ" {
+  set_time_limit(5m)
+  place = each(0..Experiment.all.size)
+  experiment = Experiment.all[place]
+  tab = open_panels()
+  for button in ["Pause", experiment.title] { tab.click(button) }
+  var luck = random.new(place), made = Changes {}
+  for _ in 0..40 {
+    step = Step.all[luck.below(Step.all.size)]
+    match step {
+      :slide_rate => {
+        made.pipette.rate = not made.pipette.rate
+        tab.type("Sky growth rate", if made.pipette.rate { "101" } else { "100" })
+      }
+      :slide_parts => {
+        made.pipette.parts = not made.pipette.parts
+        tab.type("Sky parts", if made.pipette.parts { "0" } else { "10" })
+      }
+      :start_over => {
+        made.dish = made.pipette
+        tab.click("Start over with this mix")
+      }
+      :frequency => {
+        chosen = Frequency.all[luck.below(Frequency.all.size)]
+        made.frequency = chosen != experiment.mutagen().frequency
+        tab.click(chosen.label)
+      }
+      :switch => {
+        made.switch = not made.switch
+        tab.click("They can change the growth rate")
+      }
+      :build => {
+        made.built = true
+        use_by_keys(tab, ["Wall", "Food"][luck.below(2)], [(35.0, 0.0)])
+      }
+      :run_again => tab.click("Run again")
+      :choose => {
+        made = Changes {}
+        tab.click(experiment.title)
+      }
+    }
+
+    is_changed = experiment is not :empty and made != Changes { pipette: made.pipette }
+    expect (step, made, is_said_to_be_changed(tab)) == (step, made, is_changed)
+  }
+}
+
+test "a trial's dish that has changes says so too, though the student's own has none now" {
+  set_time_limit(5m)
+  tab = open_panels()
+  for button in ["Pause", "They can change the growth rate"] { tab.click(button) }
+  run_short_trial(tab)
+  tab.click("They can change the growth rate")
+  expect not is_said_to_be_changed(tab) and heading(tab).ends_with("with your changes")
+  tab.click("Dish 1")
+  wait(15ms)
+  expect is_said_to_be_changed(tab)
+  tab.click("Back to my dish")
+  expect not is_said_to_be_changed(tab)
 }
