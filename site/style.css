@@ -19,6 +19,10 @@ h2 { margin: 0; font-size: 0.7rem; font-weight: 600; letter-spacing: 0.09em; tex
 .lessons [role=tab] { justify-content: center; margin: 0; padding: 0.4rem 0.2rem; border: 1px solid var(--hairline); border-radius: 0.45rem; font-size: 0.8rem; box-shadow: none; }
 .lessons [role=tab][aria-selected=true] { color: #0a0e16; background: #dfe8f5; }
 .lessons [role=tabpanel] { min-height: 6em; margin: 0; padding: 0; color: #c3cddd; }
+.changed { padding-left: 0.6em; border-left: 3px solid; font-weight: 600; color: #fff3cb; }
+
+/* It stays on the page while it's empty, so that a screen reader hears it fill. */
+.changed:empty { position: absolute; border: 0; }
 
 .toolbox [role=group] { display: grid; grid-auto-flow: column; grid-auto-columns: 1fr; gap: 0.2rem; }
 .toolbox button { flex-direction: column; gap: 0.25rem; height: auto; min-width: 0; padding: 0.5rem 0 0.35rem; border: 1px solid var(--hairline); font-size: 0.7rem; background: none; }

@@ -7,6 +7,7 @@ import ../rules/strain { Dye }
 import ./marks { Mark, Stroke, wall_radius }
 import ./mutagen { Mutagen }
 import ./plane
+import ./protocol { Protocol }
 
 pub table Experiment | title: Str {
   luck               | "Pure luck"
@@ -85,6 +86,11 @@ pub fn Experiment.layout(self, pipette: Mix) -> List<Mark> {
     :mutants => [poured, :lone_cell(lattice.center, pipette)]
     :empty => [poured]
   }
+}
+
+// Whether a dish differs from the experiment as it comes. An empty one is there to be changed.
+pub fn Experiment.is_changed_in(self, used: Protocol) -> Bool {
+  self is not :empty and used != Protocol { layout: @layout(@mix()), mutating: @mutagen() }
 }
 
 // A ring of straight walls, with evenly spaced gates. The first gate is at the angle `turn`.

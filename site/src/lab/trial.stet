@@ -25,9 +25,15 @@ pub fn name_of(turn: Turn) -> Text { "{tray_of(turn).one} {turn / 2 + 1}" }
 
 pub data Outcome { counted: Census, picture: List<u8> = [] }
 
+// `title` is its experiment's, and it `has_changes` if what it was given differs from that.
 // `outcomes` has one for each turn that's finished.
-pub data Trial { title: Text, given: Protocol, luck: Size, outcomes: List<Frozen<Outcome>> = [] }
-  where outcomes.size <= turn_count
+pub data Trial {
+  title: Text,
+  has_changes: Bool = false,
+  given: Protocol,
+  luck: Size,
+  outcomes: List<Frozen<Outcome>> = [],
+} where outcomes.size <= turn_count
 
 // What's grown in a turn, and its seed.
 pub fn Trial.plan(self, turn: Turn) -> (Protocol, Int) {

@@ -28,6 +28,10 @@ live set_up = Protocol { layout: @layout, mutating: pipette.mutating }
 
 pub live has_changed_since_trial = trials.kept is some(kept) and kept.given != @set_up
 
+// The lesson is beside a trial's dish too, while one is open.
+pub live may_lesson_be_false = @experiment.is_changed_in(@set_up)
+  or (viewer.is_away and trials.kept is some(kept) and @experiment.is_changed_in(kept.given))
+
 live has_results = not notebook.earlier_runs.is_empty() or trials.kept is not none
 live has_marks_or_results = @has_own_marks or @has_results
 live has_own_setting = pipette.setting != Setting.of(@experiment)
@@ -73,7 +77,12 @@ pub fn run_trial() -> Bool {
     return false
   }
 
-  trials.start(Trial { title: @experiment.title, given: @set_up, luck: new_luck() })
+  trials.start(Trial {
+    title: @experiment.title,
+    has_changes: @experiment.is_changed_in(@set_up),
+    given: @set_up,
+    luck: new_luck(),
+  })
   true
 }
 

@@ -31,5 +31,8 @@ pub view Lessons() {
       view label(experiment) { {experiment.title} }
     </tabs.Tabs>
     <tabs.Panel id="experiments">{bench.experiment.lesson()}</tabs.Panel>
+    <p class="changed" role="status">
+      if bench.may_lesson_be_false { "You've changed this dish, so this may no longer be true." }
+    </p>
   </section>
 }

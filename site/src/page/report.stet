@@ -67,7 +67,10 @@ pub view Report() {
 
   <section id="trial" tabindex="-1" aria-labelledby="trial-title">
     <header>
-      <h2 id="trial-title">"A trial of “{shown.title}”"</h2>
+      <h2 id="trial-title">
+        "A trial of “{shown.title}”"
+        if shown.has_changes { ", with your changes" }
+      </h2>
       <Progress shown={shown}/>
       if trials.is_running { <button on.click={trials.stop()}>"Stop"</button> }
       <button on.click={put_away()}>"Put away"</button>
