@@ -143,6 +143,21 @@ test "a tap anywhere on a pen's wall opens it, even at a corner" {
   }
 }
 
+test "a tap on a triangle's tip lets its colony out, through a gap about three cells wide" {
+  set_time_limit(2m)
+  corners = [vec2(-42.64, 73.54), vec2(-57.82, -15.8), vec2(27.15, 15.72)]
+  walls = List.filled_by(3, k => samples.wall(corners[k], corners[(k + 1) % 3]))
+  var run = samples.poured(:empty, walls)
+  tip = vec2(26.75, 16.36)
+  cut = Tool.gate.mark(tip, tip, run.dish, Mix.even()) else panic("it's a cut")
+  dab = Mark.drop(Stroke.dot(vec2(-24, 24), 8), Mix.even())
+  expect samples.grown_out(:empty, walls + [cut, dab]).dish.tree.cells.size > 91_000
+
+  // The tip is eight cells deep, and three cells by that is 28 sites.
+  gap = cut_by_tap(edit run, tip)
+  expect 18 <= gap.size <= 32 and gap.all(place => (place - tip).length() < 8)
+}
+
 test "any other gate is built as ever, unless that would leave a wall in its way" (seed: u32) {
   set_time_limit(2m)
   var luck = random.new(seed)
