@@ -1,5 +1,7 @@
 // Dishes that several tests share.
-import shading { Vec2, vec2 }
+import math { tau }
+import random { Rng }
+import shading { Vec2, direction, vec2 }
 import ../rules/dish { Dish, Ticket }
 import ../rules/lattice { Side }
 import ../rules/mix { Mix, Parts, Portion }
@@ -15,6 +17,12 @@ const first_seed = 0
 
 pub fn luck(seed: Int) -> Int { first_seed + seed }
 pub fn seeded(seed: Int) -> Culture { Culture(luck(seed)) }
+
+pub fn between(edit luck: Rng, low: F32, high: F32) -> F32 { low + F32(luck.float()) * (high - low) }
+
+pub fn somewhere(edit luck: Rng, reach: F32) -> Vec2 {
+  direction(between(edit luck, 0, tau)) * between(edit luck, 0, reach)
+}
 
 pub fn only(kept: Dye) -> Mix {
   Mix { portions: Dye.all.map(dye => Portion { dye, parts: if dye == kept { 10 } else { 0 } }) }

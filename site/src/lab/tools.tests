@@ -1,5 +1,5 @@
 import math { tau }
-import random { Rng }
+import random
 import shading { direction }
 import ../rules/lattice
 import ../rules/mix { Portion }
@@ -7,7 +7,7 @@ import ../rules/pens
 import ./census { Census }
 import ./culture { Culture }
 import ./plane
-import ./samples
+import ./samples { between, somewhere }
 
 test "yeast gets through a tapped gate, whichever way it faces" {
   outward = direction(F32(each(0..24)) * 0.27)
@@ -70,12 +70,6 @@ test "a tap cuts through a wall that points at the center, and through a pillar"
   Mark.drop(Stroke.dot(vec2(-40, -100), 8), Mix.even()).apply(edit run)
   while Census.of(run.dish).is_growing { run.grow_for(10) }
   expect not run.dish.ground.has(:open)
-}
-
-fn between(edit luck: Rng, low: F32, high: F32) -> F32 { low + F32(luck.float()) * (high - low) }
-
-fn somewhere(edit luck: Rng, reach: F32) -> Vec2 {
-  direction(between(edit luck, 0, tau)) * between(edit luck, 0, reach)
 }
 
 // Taps, checks that it did nothing but take wall away, and gives the places where it did.
