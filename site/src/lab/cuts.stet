@@ -4,6 +4,7 @@ import math { tau }
 import shading { Vec2, direction }
 import ../rules/dish { Dish }
 import ./marks { Stroke, gap_radius }
+import ./parting { Parting }
 import ./plane
 
 // The ways that are tried are 5° apart.
@@ -18,26 +19,42 @@ const roughness: F32 = 1.5
 // Wall that's this near a tap draws the cut toward its middle.
 const surroundings: F32 = 6
 
+// A turn in a gap counts as this many times its length, so that a straight gap is preferred.
+const cost_of_turning: F32 = 3
+
 pub fn is_on_wall(plate: Dish, point: Vec2) -> Bool {
-  nearest = plane.sites_around(point, 1).min_by(site => (plane.position(site) - point).length())
-  nearest is some(site) and plate.ground[site] is :wall
+  plane.nearest_site(point) is some(site) and plate.ground[site] is :wall
 }
 
-// A gap through the wall that was tapped.
-pub fn through(plate: Dish, tapped: Vec2) -> Stroke {
+// A gap through the wall that was tapped. It goes the shortest way, unless that would leave a pen
+// shut, as it does across the tip of a sharp corner.
+pub fn through(plate: Dish, tapped: Vec2) -> List<Stroke> {
+  ways = ways_through(plate, tapped)
+  usual = shortest(ways).gap
+  parted = Parting.left_by(usual, plate, tapped) else return [usual]
+  best = ways.min_by(
+    way => way.length() + cost_of_turning * parted.links_from(way.gap).sum(Stroke.length)
+  ) else panic("a way is left")
+  [best.gap] + parted.links_from(best.gap)
+}
+
+fn ways_through(plate: Dish, tapped: Vec2) -> List<Way> {
   // From the very edge of a pillar or a corner, the shortest way would only shave a piece off. Two
   // moves inward leave some wall on each side.
   middle = deeper_in_wall(plate, deeper_in_wall(plate, tapped))
   headings = List.filled_by(way_count, k => direction(F32(k) * tau / 2 / way_count))
   var ways = headings.map(heading => way_along(plate, middle, heading))
   if ways.any(Way.is_open) { ways.retain(Way.is_open) }
+  ways
+}
+
+fn shortest(take ways: List<Way>) -> Way {
   least = ways.map(Way.length).min() else panic("a way is left")
   ways.retain(way => way.length() < least + roughness)
 
   // The middle one of the shortest ways is the one that runs straight across.
-  best = ways.min_by(way => ways.sum(other => way.heading.cross(other.heading).abs()))
+  ways.min_by(way => ways.sum(other => way.heading.cross(other.heading).abs()))
     else panic("the shortest is left")
-  best.gap
 }
 
 // The middle of the wall that's round a point, unless that's off this wall.
@@ -60,7 +77,7 @@ fn way_along(plate: Dish, middle: Vec2, heading: Vec2) -> Way {
   Way { heading, gap: Stroke { from, to, radius: gap_radius } }
 }
 
-fn Way.length(self) -> F32 { (@gap.to - @gap.from).length() }
+fn Way.length(self) -> F32 { @gap.length() }
 
 // One that comes out against the glass leads nowhere.
 fn Way.is_open(self) -> Bool {

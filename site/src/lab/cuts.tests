@@ -1,4 +1,5 @@
 import random { Rng }
+import shading { vec2 }
 import ../rules/lattice { Site }
 import ../rules/mix { Mix }
 import ./culture { Culture }
@@ -81,4 +82,53 @@ test "a tap joins a pen to the open dish wherever both are within 10 cells, at a
       })
     }
   }
+}
+
+fn pens_near(plate: Dish, at: Vec2) -> Int {
+  areas_near(plate, at).count(area => not area.reaches_rim)
+}
+
+test "a cut goes the shortest way unless its own wall parts a pen from the open dish nearby" {
+  set_time_limit(2m)
+  pen = samples.square(Vec2.zero(), 40)
+  needle = [vec2(-80, -10), vec2(-80, 10)].map(end => samples.wall(Vec2.zero(), end))
+  for (layout, at) in [
+    // These are a pillar and a wall that stand just clear of the pen's wall.
+    (pen + [Mark.wall(Stroke.dot(vec2(0, 49), 5))], vec2(0, 45)),
+    (pen + [samples.wall(vec2(-20, 33), vec2(20, 33))], vec2(0, 35)),
+    // This is between two pens, and this is in a pen inside another.
+    (pen + [samples.wall(vec2(0, -40), vec2(0, 40))], vec2(0, 31)),
+    (
+      samples.square(Vec2.zero(), 100) + needle + [samples.wall(vec2(-80, -10), vec2(-80, 10))],
+      vec2(-14, 0),
+    ),
+    // This corner is of no pen, and this tap is too far from its pen.
+    (needle, vec2(-14, 0)),
+    (needle + [samples.wall(vec2(-80, -10), vec2(-80, 10))], vec2(-9, 0)),
+    // Here the shortest way does the job.
+    (pen, vec2(10, 40)),
+  ] {
+    plate = samples.poured(:empty, layout).dish
+    expect is_on_wall(plate, at)
+    expect (at, through(plate, at)) == (at, [shortest(ways_through(plate, at)).gap])
+  }
+}
+
+test "a tap where two pens meet tip to tip opens both" {
+  corners = [vec2(60, 30), vec2(-60, -30), vec2(-60, 30), vec2(60, -30)]
+  var run =
+    samples.poured(:empty, List.filled_by(4, k => samples.wall(corners[k], corners[(k + 1) % 4])))
+  expect pens_near(run.dish, Vec2.zero()) == 2
+  tap_gate(edit run, Vec2.zero())
+  expect pens_near(run.dish, Vec2.zero()) == 0
+}
+
+test "a pillar that was built round founders isn't cut to pieces to reach them all" {
+  set_time_limit(2m)
+  seed = each(0..12)
+  layout = [samples.dab(0, Mix.even()), Mark.wall(Stroke.dot(Vec2.zero(), 9))]
+  var run = samples.poured(:empty, layout, seed: seed)
+  walls = run.dish.ground.count(here => here is :wall)
+  tap_gate(edit run, vec2(8.6, 0))
+  expect 0 < walls - run.dish.ground.count(here => here is :wall) < walls / 3
 }

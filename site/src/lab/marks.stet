@@ -24,6 +24,8 @@ pub data Stroke { from: Vec2, to: Vec2, radius: F32 }
 
 pub fn Stroke.dot(at: Vec2, radius: F32) -> Stroke { Stroke { from: at, to: at, radius } }
 
+pub fn Stroke.length(self) -> F32 { (@to - @from).length() }
+
 pub fn Stroke.sites(self) -> List<Site> { plane.sites_along(@from, @to, @radius) }
 
 // Those that the brush didn't already cover as it set off.
@@ -97,7 +99,7 @@ pub fn Mark.apply(self, edit target: Culture) {
       target.set_walls(clearing_of(stroke).sites(), false)
       for wing in wings_of(stroke) { target.set_walls(wing.sites(), true) }
     }
-    :cut(at) => target.set_walls(cuts.through(target.dish, at).sites(), false)
+    :cut(at) => target.set_walls(cuts.through(target.dish, at).flat_map(Stroke.sites), false)
     :food(stroke) => target.feed(stroke.sites(), agar.rich)
     :wipe(stroke) => {
       target.set_walls(stroke.sites(), false)

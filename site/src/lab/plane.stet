@@ -21,9 +21,13 @@ pub fn position(site: Site) -> Vec2 {
   from_grid(vec2(F32(lattice.column_of(site)), F32(lattice.row_of(site))))
 }
 
-pub fn distance_to_segment(point: Vec2, from: Vec2, to: Vec2) -> F32 {
+pub fn nearest_on_segment(point: Vec2, from: Vec2, to: Vec2) -> Vec2 {
   along = saturate((point - from).dot(to - from) / max((to - from).length_squared(), 0.0001))
-  (point - from.mix(to, along)).length()
+  from.mix(to, along)
+}
+
+pub fn distance_to_segment(point: Vec2, from: Vec2, to: Vec2) -> F32 {
+  (point - nearest_on_segment(point, from, to)).length()
 }
 
 // The sites that a round brush covers as it's drawn from one point to another.
@@ -44,5 +48,10 @@ pub fn sites_along(from: Vec2, to: Vec2, radius: F32) -> List<Site> {
 }
 
 pub fn sites_around(point: Vec2, radius: F32) -> List<Site> { sites_along(point, point, radius) }
+
+// There's none beyond the grid.
+pub fn nearest_site(point: Vec2) -> Site? {
+  sites_around(point, 1).min_by(site => (position(site) - point).length())
+}
 
 fn on_grid(coordinate: F32) -> Int { coordinate.to_int_clamped(0, lattice.width - 1) }

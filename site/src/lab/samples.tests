@@ -18,7 +18,9 @@ const first_seed = 0
 pub fn luck(seed: Int) -> Int { first_seed + seed }
 pub fn seeded(seed: Int) -> Culture { Culture(luck(seed)) }
 
-pub fn between(edit luck: Rng, low: F32, high: F32) -> F32 { low + F32(luck.float()) * (high - low) }
+pub fn between(edit luck: Rng, low: F32, high: F32) -> F32 {
+  low + F32(luck.float()) * (high - low)
+}
 
 pub fn somewhere(edit luck: Rng, reach: F32) -> Vec2 {
   direction(between(edit luck, 0, tau)) * between(edit luck, 0, reach)

@@ -69,7 +69,7 @@ fn gate_mark(from: Vec2, to: Vec2, plate: Dish) -> Mark {
 pub fn gate_preview(from: Vec2, to: Vec2, plate: Dish) -> List<Stroke> {
   mark = gate_mark(from, to, plate) catch WallInTheWay(_) { return [] }
   match mark {
-    :cut(at) => [cuts.through(plate, at)]
+    :cut(at) => cuts.through(plate, at)
     :gate(gate) => marks.wings_of(gate)
       .filter(wing => wing.sites().any(site => plate.ground[site] is :open | :wall))
     else => panic("it's a gate or a cut")

@@ -83,6 +83,7 @@ pub fn run_trial() -> Bool {
     given: @set_up,
     luck: new_luck(),
   })
+
   true
 }
 
