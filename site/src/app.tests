@@ -2,8 +2,8 @@
 import math { tau }
 import test_tabs { BrowserTab, css, open_tab, role, wait }
 import ./helpers {
-  brightness, color_at, colors_around, drag, dye_of, grow, hue_of, is_agar, is_rich_food, is_white,
-  place_of, point_at, touch, is_wall, is_yeast, look, open_lab, through_microscope,
+  brightness, color_at, colors_around, drag, dye_of, fill_dish, grow, hue_of, is_agar, is_rich_food,
+  is_white, place_of, point_at, touch, is_wall, is_yeast, look, open_lab, through_microscope,
 }
 import ./rules/strain { Dye }
 
@@ -211,6 +211,28 @@ test "no tag hides another" {
       touch(tab, b.0, b.1)
       wait(2s)
       expect tab.count(css(".tag")) == 4 and are_tags_apart(tab)
+    }
+  }
+}
+
+test "on a phone, the tags of cells at the rim are wholly in the picture, and apart" {
+  set_time_limit(12m)
+  tab = open_lab(width: 390, height: 800)
+  fill_dish(tab)
+  round_the_rim = List.filled_by(8, k => {
+    (a, b) = (tau * F64(k) / 8.0, tau * F64(k) / 8.0 - 0.02)
+    ((159.5 * a.cos(), 159.5 * a.sin()), (159.5 * b.cos(), 159.5 * b.sin()))
+  })
+
+  for (a, b) in [((-20.0, -157.0), (20.0, -157.0)), ((158.0, 0.0), (158.0, 8.0))] + round_the_rim {
+    touch(tab, a.0, a.1)
+    touch(tab, b.0, b.1)
+    wait(2s)
+    (picture, tags) = (tab.bounding_box(css("#dish")), tab.bounding_boxes(css(".tag span")))
+    expect tags.size == 4 and are_tags_apart(tab)
+    for tag in tags {
+      expect picture.x <= tag.x and tag.x + tag.width <= picture.x + picture.width
+      expect picture.y <= tag.y and tag.y + tag.height <= picture.y + picture.height
     }
   }
 }
