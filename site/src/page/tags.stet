@@ -13,11 +13,13 @@ pub type Way = above | right | below | left
 // A tag is pinned to the point (x, y), and goes the way that it `prefers` if there's room.
 pub data Tag { kind: Kind, text: Text, x: F64, y: F64, prefers: Way }
 
+pub data Picture { width: Int, height: Int }
+
 const height = 18
 const gap = 10
 
 // Each tag's box. Earlier tags get the first choice.
-pub fn lay_out(tags: [Tag]) -> List<Box> {
+pub fn lay_out(tags: [Tag], _picture: Picture) -> List<Box> {
   claim result.size == tags.size
   claim every k, box in result { box.width == tags[k].kind.width and box.height == height }
   claim every later in 0..result.size {
@@ -70,5 +72,6 @@ fn are_apart(a: Box, b: Box) -> Bool {
 
 test "a tag goes the way that it prefers, or else another way" {
   tag = Tag { kind: :letter, text: "A", x: 100, y: 100, prefers: :above }
-  expect lay_out([tag, tag]).map(box => (box.left, box.top)) == [(90, 72), (110, 91)]
+  expect lay_out([tag, tag], Picture { width: 200, height: 200 }).map(box => (box.left, box.top))
+    == [(90, 72), (110, 91)]
 }
