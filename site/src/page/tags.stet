@@ -1,4 +1,5 @@
-// Where the words that name a traced cell go, so that none hides another. Lengths are in pixels.
+// Where the words that name a traced cell go, so that none hides another or is cut off. Lengths
+// are in pixels.
 
 pub data Box { left: Int, top: Int, width: Int, height: Int }
 
@@ -18,8 +19,12 @@ pub data Picture { width: Int, height: Int }
 const height = 18
 const gap = 10
 
+// A tag that would be cut off tries places that are this far apart, up to this far from its cell.
+const step = 4
+const farthest = 100
+
 // Each tag's box. Earlier tags get the first choice.
-pub fn lay_out(tags: [Tag], _picture: Picture) -> List<Box> {
+pub fn lay_out(tags: [Tag], picture: Picture) -> List<Box> {
   claim result.size == tags.size
   claim every k, box in result { box.width == tags[k].kind.width and box.height == height }
   claim every later in 0..result.size {
@@ -31,7 +36,14 @@ pub fn lay_out(tags: [Tag], _picture: Picture) -> List<Box> {
     .map(tag => tag.pixel())
     .map(((x, y)) => Box { left: x - 5, top: y - 5, width: 10, height: 10 })
   var boxes = List<Box>()
-  for tag in tags { boxes.push(nearest_room(tag, boxes, dots)) }
+  for tag in tags {
+    usual = nearest_room(tag, boxes, dots)
+    is_cut_off = picture.shows(tag) and not picture.holds(usual)
+    boxes.push(
+      if is_cut_off { nearest_room_in(picture, tag, boxes, dots) else usual } else { usual }
+    )
+  }
+
   boxes
 }
 
@@ -47,6 +59,31 @@ fn nearest_room(tag: Tag, boxes: [Box], dots: [Box]) -> Box {
   }
 }
 
+// There's none only in a picture that's too small for its tags.
+fn nearest_room_in(picture: Picture, tag: Tag, boxes: [Box], dots: [Box]) -> Box? {
+  claim if result is some(box) {
+    box.width == tag.kind.width and box.height == height and box.is_clear_of(boxes)
+  }
+
+  (x, y) = tag.pixel()
+  var best: Box? = none, least = Int.max_value()
+  for down in -farthest..=farthest by step {
+    for across in -farthest..=farthest by step {
+      (left, top) = (x + across - tag.kind.width / 2, y + down - height / 2)
+      box = Box { left, top, width: tag.kind.width, height }
+      squared = across * across + down * down
+      if squared < least
+          and picture.holds(box)
+          and box.is_clear_of(boxes)
+          and box.is_clear_of(dots) {
+        (best, least) = (box, squared)
+      }
+    }
+  }
+
+  best
+}
+
 fn Tag.pixel(self) -> (Int, Int) { (@x.round().to_int_clamped(), @y.round().to_int_clamped()) }
 
 fn Tag.box(self, way: Way, distance: Int) -> Box {
@@ -59,6 +96,16 @@ fn Tag.box(self, way: Way, distance: Int) -> Box {
   }
 
   Box { left, top, width: @kind.width, height }
+}
+
+fn Picture.shows(self, tag: Tag) -> Bool {
+  (x, y) = tag.pixel()
+  0 <= x <= @width and 0 <= y <= @height
+}
+
+// The picture's size is rounded, so this leaves a pixel to spare.
+fn Picture.holds(self, box: Box) -> Bool {
+  0 < box.left < @width - box.width and 0 < box.top < @height - box.height
 }
 
 fn Box.is_clear_of(self, others: [Box]) -> Bool { others.all(other => are_apart(other, self)) }
