@@ -82,6 +82,19 @@ test "a streak from the colony onto bare agar is all there in the next run" {
   expect 960 < founders(tab)[1] - founders(tab)[0] < 1120
 }
 
+test "a pinch keeps what its first finger had already built, and nothing that had no room" {
+  set_time_limit(12m)
+  tab = open_lab(width: 390, height: 800)
+  for button in ["Pause", "Food"] { tab.click(button) }
+  for (y, has_room) in [(0.0, false), (130.0, true)] {
+    swipe(tab, [(-20.0, y), (20.0, y)])
+    tab.finger_down(css("#dish"), 60, 60, finger: 2)
+    tab.finger_up()
+    tab.finger_up(finger: 2)
+    expect is_said_to_be_changed(tab) == has_room and tab.count(css(".toast")) == 0
+  }
+}
+
 // ## Any drag
 
 // At hour 18, "Pure luck" covers all that's within 35 cells each way of the center. The corner from
