@@ -3,7 +3,7 @@ import random { Rng }
 import shading { vec2 }
 import test_tabs { BrowserTab, becomes_true, css, wait }
 import ./helpers {
-  drag, figure, fill_dish, founders, has_notice, is_said_to_be_changed, open_lab, open_panels,
+  drag, figure, fill_dish, founders, has_notice, is_said_to_be_changed, open_lab, open_paused,
   pixel_of, point_at, use_by_keys, walk,
 }
 import ./lab/plane
@@ -111,12 +111,6 @@ fn course_in(zone: Zone, edit luck: Rng) -> List<(F64, F64)> {
   }
 
   course
-}
-
-fn open_paused() -> BrowserTab {
-  tab = open_panels()
-  tab.click("Pause")
-  tab
 }
 
 test "no drag without room leaves anything, whatever its tool, its course and its end" {

@@ -24,6 +24,12 @@ pub fn open_panels() -> BrowserTab {
   tab
 }
 
+pub fn open_paused() -> BrowserTab {
+  tab = open_panels()
+  tab.click("Pause")
+  tab
+}
+
 pub fn figure(tab: BrowserTab, id: Str) -> Int {
   tab.texts(css(id))[0].replace(",", "").to_int() else panic("a figure is a number")
 }
@@ -41,8 +47,13 @@ pub fn founders(tab: BrowserTab) -> List<Int> {
   })
 }
 
+// The notices that are showing, newest first, without the button that dismisses each.
+pub fn notices(tab: BrowserTab) -> List<Text> {
+  tab.texts(css(".toast")).map(text => text.replace(" ×", ""))
+}
+
 pub fn has_notice(tab: BrowserTab, words: Str) -> Bool {
-  tab.texts(css(".toast")).any(text => text.contains(words))
+  notices(tab).any(text => text.contains(words))
 }
 
 // The line is a status, so that a screen reader announces it.
@@ -88,6 +99,11 @@ pub fn drag(tab: BrowserTab, from: (F64, F64), to: (F64, F64)) {
   tab.pointer_down()
   point_at(tab, to.0, to.1)
   tab.pointer_up()
+}
+
+pub fn empty_the_pipette(tab: BrowserTab) {
+  tab.click("Only Sky")
+  tab.type("Sky parts", "0")
 }
 
 // An arrow key moves five cell widths.

@@ -1,7 +1,9 @@
 // An experiment's lesson is never shown for a changed dish without saying so.
 import random
 import test_tabs { BrowserTab, css, role, wait }
-import ./helpers { is_said_to_be_changed, open_panels, use_by_keys, wait_for_pictures }
+import ./helpers {
+  figure, is_said_to_be_changed, notices, open_panels, open_paused, use_by_keys, wait_for_pictures,
+}
 import ./lab/experiments { Experiment }
 import ./lab/mutagen { Frequency }
 
@@ -51,6 +53,33 @@ test "other mutations or a pillar are changes, but an earlier trial keeps its he
   expect is_said_to_be_changed(tab)
   tab.click("Run again")
   expect is_said_to_be_changed(tab) and heading(tab) == "A trial of “Narrow gates”"
+}
+
+test "a wipe of plain agar is a change, and so is the rate of a color that has no parts" {
+  set_time_limit(5m)
+  tab = open_paused()
+  before = (figure(tab, "#cells"), figure(tab, "#food"))
+  use_by_keys(tab, "Wipe", [(0.0, 130.0)])
+  expect (figure(tab, "#cells"), figure(tab, "#food")) == before
+  expect notices(tab).is_empty() and is_said_to_be_changed(tab)
+
+  tab.click("One cell")
+  tab.type("Gold growth rate", "130")
+  expect not is_said_to_be_changed(tab)
+  tab.click("Start over with this mix")
+  expect is_said_to_be_changed(tab) and tab.texts(css("#founders")) == ["Founders: Sky 1"]
+}
+
+test "a control has no advantage, but that isn't a change of the student's" {
+  set_time_limit(5m)
+  tab = open_paused()
+  for button in ["A slight advantage", "Run a trial"] { tab.click(button) }
+  wait_for_pictures(tab, 2)
+  for button in ["Stop", "Control 1"] { tab.click(button) }
+  wait(15ms)
+  expect tab.texts(css("#opened p")) == ["Control 1"]
+  expect tab.texts(css("#pace")) == ["The edge's mean growth rate is 100%."]
+  expect not is_said_to_be_changed(tab) and heading(tab) == "A trial of “A slight advantage”"
 }
 
 test "an empty dish has no lesson to spoil" {

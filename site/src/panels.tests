@@ -1,6 +1,6 @@
 // These tests read the page's words and figures, which need no GPU.
 import test_tabs { BrowserTab, becomes_true, css, role, wait }
-import ./helpers { build_pen, figure, open_panels, percents }
+import ./helpers { build_pen, figure, open_panels, open_paused, percents, use_by_keys }
 
 with test_tabs
 
@@ -91,6 +91,21 @@ test "running again keeps the last result, and has different luck" {
   expect tab.count(css(".run")) == 2
   tab.click("Pure luck")
   expect tab.count(css(".run")) == 0
+}
+
+test "a run at hour 0 isn't kept, and the earlier runs outlast a change" {
+  set_time_limit(5m)
+  tab = open_paused()
+  tab.click("Run again")
+  expect tab.texts(css(".run > small")) == ["18 h"]
+  use_by_keys(tab, "Wall", [(100.0, 0.0)])
+  for button in ["Common", "Run again"] { tab.click(button) }
+  expect tab.texts(css(".run > small")) == ["18 h"]
+
+  tab.click("Play")
+  expect becomes_true(4s, () => figure(tab, "#hour") == 3)
+  tab.click("Run again")
+  expect tab.texts(css(".run > small")) == ["3 h", "18 h"]
 }
 
 test "a full pen has shares, families and a rate, and its result is kept" {

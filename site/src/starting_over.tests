@@ -1,7 +1,8 @@
 // Trying a hand-built dish with another mix.
 import test_tabs { BrowserTab, css, role, wait }
 import ./helpers {
-  color_at, figure, has_notice, is_wall, look, open_lab, open_panels, percents, touch,
+  color_at, empty_the_pipette, figure, founders, has_notice, is_wall, look, notices, open_lab,
+  open_panels, open_paused, percents, touch, use_by_keys,
 }
 
 with test_tabs
@@ -53,6 +54,33 @@ test "a hand-built dish takes the mix, or only its rates once the dabs differ" {
       == ["A Gold, 30% faster, dabbed in hour 0", "B Coral, dabbed in hour 0"]
     tab.click("Run again")
   }
+}
+
+test "10 parts of Gold alone aren't the same parts as 20" {
+  set_time_limit(5m)
+  tab = open_paused()
+  for button in ["Empty dish", "Only Gold"] { tab.click(button) }
+  for (parts, x) in [("10", -60.0), ("20", 60.0)] {
+    tab.type("Gold parts", parts)
+    use_by_keys(tab, "Yeast", [(x, 0.0)])
+  }
+
+  for button in ["Only Coral", "Start over with this mix"] { tab.click(button) }
+  expect has_notice(tab, "The drops had different parts")
+  expect founders(tab) == [0, figure(tab, "#cells"), 0, 0, 0] and founders(tab)[1] > 160
+}
+
+test "a drop that takes the parts of an empty pipette keeps its place for the next mix" {
+  set_time_limit(5m)
+  tab = open_paused()
+  empty_the_pipette(tab)
+  tab.click("Start over with this mix")
+  expect figure(tab, "#cells") == 0 and tab.count(css("#founders")) == 0
+  expect tab.is_visible("There's no yeast in the dish yet.") and notices(tab).is_empty()
+
+  for button in ["Only Coral", "Start over with this mix"] { tab.click(button) }
+  expect founders(tab) == [figure(tab, "#cells"), 0, 0, 0, 0] and 1300 < founders(tab)[0] < 1550
+  expect notices(tab).is_empty()
 }
 
 test "starting over keeps food and wipes, and clears the results" {
