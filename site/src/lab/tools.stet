@@ -76,27 +76,10 @@ pub fn gate_preview(from: Vec2, to: Vec2, plate: Dish) -> List<Stroke> {
   }
 }
 
-// Why the tool would do nothing anywhere, or none if it's ready.
-pub fn Tool.shortage(self, pipette: Mix) -> Text? {
-  if self is :yeast and pipette.total() == 0 {
-    "The pipette is empty. Give a color some parts."
-  } else {
-    none
-  }
-}
-
-pub const no_room = "There's no bare agar there. Work ahead of the edge, or run again."
-
 // Whether a tap, or a stroke of a drag, covers any ground that the tool can work on.
 pub fn Tool.has_room(self, from: Vec2, to: Vec2, plate: Dish) -> Bool {
   under = @stroke(from, to).sites().map(site => plate.ground[site])
   under.has(:open) or (self is not :yeast and under.has(:wall))
-}
-
-// Why a tap here would do nothing, or none if it would work.
-pub fn Tool.refusal(self, at: Vec2, plate: Dish, pipette: Mix) -> Text? {
-  if @shortage(pipette) is some(reason) { return reason }
-  if @has_room(at, at, plate) { none } else { no_room }
 }
 
 // Most colonies spread from the center, so a gate that faces it is in their way.

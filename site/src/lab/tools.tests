@@ -2,7 +2,6 @@ import math { tau }
 import random
 import shading { direction }
 import ../rules/lattice
-import ../rules/mix { Portion }
 import ../rules/pens
 import ./census { Census }
 import ./culture { Culture }
@@ -25,19 +24,6 @@ test "yeast gets through a tapped gate, whichever way it faces" {
   // The gap is three cells wide.
   in_gap = places.filter(place => (place.dot(outward) - 50).abs() < 0.6)
   expect in_gap.all(place => place.cross(outward).abs() < 1.6)
-}
-
-test "a tap is refused where it would do nothing" {
-  var run = samples.seeded(1)
-  run.inoculate(plane.sites_around(Vec2.zero(), 20), Mix.even(), 1.0)
-  Mark.wall(Stroke.dot(vec2(80, 0), 20)).apply(edit run)
-  expect Tool.wall.refusal(Vec2.zero(), run.dish, Mix.even()) is not none
-  expect Tool.wall.refusal(vec2(18, 0), run.dish, Mix.even()) is none
-  expect Tool.yeast.refusal(vec2(80, 0), run.dish, Mix.even()) is not none
-  expect Tool.wipe.refusal(vec2(80, 0), run.dish, Mix.even()) is none
-
-  empty = Mix { portions: [Portion { dye: :coral, parts: 0 }] }
-  expect Tool.yeast.refusal(vec2(0, 80), run.dish, empty) is not none
 }
 
 // ## Gates where there are walls already

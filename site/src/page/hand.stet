@@ -4,8 +4,9 @@ import shading { Vec2 }
 import extra/gestures { Motion }
 import extra/zoomable/zoom { Zoom }
 import widgets/toasts
-import ../lab/marks { Mark, Stroke }
-import ../lab/tools { Tool, WallInTheWay }
+import ../lab/building { Answer, Builder, Drag }
+import ../lab/marks { Stroke }
+import ../lab/tools { Tool }
 import ./bench
 import ./framing { Framing }
 import ./pipette
@@ -20,11 +21,9 @@ pub var hover: Vec2? = none
 
 var pointers = gestures.Pointers()
 var is_steering = false
-
-// Until a drag has had room somewhere, its marks are held back, since it may yet be refused.
-data Drag { start: Vec2, has_had_room: Bool = false, held: List<Mark> = [] }
-
 var dragging: Drag? = none
+
+live builder = Builder { tool: @tool, pipette: pipette.contents, is_in_trial_dish: viewer.is_away }
 
 pub fn pick_up(chosen: Tool) {
   @tool = chosen
@@ -84,87 +83,40 @@ pub fn turn_wheel(event: PointerEvent) {
   steer(gestures.wheel(event, always_zooms: true))
 }
 
-// Why the tool can't be used anywhere just now.
-fn hindrance() -> Text? {
-  if viewer.is_away and @tool is not :trace {
-    return "A trial's dish can't be changed. Go back to your own dish to build."
-  }
-
-  @tool.shortage(pipette.contents)
-}
-
 pub fn tap(at: Vec2) {
   if @tool is :trace {
     // Cells are tiny from far away, so a touch needn't be exact.
     tracer.touch(at, F32(1.0 + 3.0 / @frame.zoom.scale))
-  } else if hindrance() is some(reason) {
-    toasts.show(reason)
-  } else if @tool.refusal(at, bench.current.dish, pipette.contents) is some(reason) {
-    toasts.show(reason)
   } else {
-    build(at, at)
+    carry_out(@builder.tap(at, bench.current.dish))
   }
 }
 
 pub fn drag(from: Vec2, to: Vec2) {
-  if from == to { return }
-  goes_on = is_dragging()
-  if not goes_on { @dragging = Drag { start: from } }
-  if hindrance() is some(reason) {
-    if not goes_on { toasts.show(reason) }
-  } else if @tool is not :gate and mark_of(from, to, goes_on: goes_on) is some(piece) {
-    add_to_drag(piece, @tool.has_room(from, to, bench.current.dish))
+  if from != to {
+    carry_out(@builder.move(edit @dragging, from, to, bench.current.dish))
   }
 }
 
-fn add_to_drag(piece: Mark, has_room: Bool) {
-  edit going = @dragging else panic("a drag has begun")
-  going.held.push(piece)
-  if has_room { going.has_had_room = true }
-  if going.has_had_room { bench.add(replace(edit going.held, [])) }
-}
-
-// A gate is straight, so it's only built once both of its ends are known.
 pub fn end_drag(at: Vec2) {
   ended = @dragging.take() else return
-  if @tool is :gate and hindrance() is none {
-    if @tool.has_room(ended.start, at, bench.current.dish) {
-      build(ended.start, at)
-    } else {
-      toasts.show(tools.no_room)
-    }
-  } else if not ended.held.is_empty() {
-    toasts.show(tools.no_room)
-  }
+  carry_out(@builder.let_go(ended, at, bench.current.dish))
 }
 
+// Whatever it was holding back is dropped, with no notice.
 pub fn cancel_drag() { @dragging = none }
+
 pub fn is_dragging() -> Bool { @dragging is not none }
 
-fn build(from: Vec2, to: Vec2) {
-  if mark_of(from, to) is some(mark) { bench.add([mark]) }
-}
-
-fn mark_of(from: Vec2, to: Vec2, goes_on: Bool = false) -> Mark? {
-  @tool.mark(
-    from,
-    to,
-    bench.current.dish,
-    pipette.contents,
-    goes_on: goes_on,
-  ) catch WallInTheWay(_) {
-    toasts.show("Another wall is in the way of that gate.")
-    none
+fn carry_out(answer: Answer) {
+  match answer {
+    :build(added) => bench.add(added)
+    :refuse(refusal) => toasts.show(refusal.notice)
+    :nothing => {}
   }
 }
 
-// What the tool would cover if it were used now.
 pub fn preview() -> List<Stroke> {
   at = @hover else return []
-  if @tool is :trace or viewer.is_away { return [] }
-  if @tool is :gate {
-    return tools.gate_preview(@dragging?.start else at, at, bench.current.dish)
-  }
-
-  if is_dragging() { [Stroke.dot(at, @tool.radius)] } else { [@tool.stroke(at, at)] }
+  @builder.preview(@dragging, at, bench.current.dish)
 }
