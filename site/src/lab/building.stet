@@ -2,7 +2,8 @@
 import shading { Vec2 }
 import ../rules/dish { Dish }
 import ../rules/mix { Mix }
-import ./marks { Mark, Stroke }
+import ./marks { Mark }
+import ./strokes { Stroke }
 import ./tools { Tool, WallInTheWay }
 
 // If several of these hold, the first wins. The first two don't depend on where the tool is used,

@@ -1,7 +1,7 @@
 import shading { vec2 }
-import ./marks { wall_radius }
 import ./plane
 import ./samples
+import ./strokes { wall_radius }
 
 // A colony covers all that's within 20 cells of the center, and there's a large pillar to its
 // right.

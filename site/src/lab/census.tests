@@ -1,10 +1,11 @@
 import shading { Vec2, vec2 }
 import ../rules/mix { Mix }
 import ./experiments { Experiment }
-import ./marks { Mark, Stroke }
+import ./marks { Mark }
 import ./mutagen { Mutagen }
 import ./plane
 import ./samples { forked_dish }
+import ./strokes { Stroke }
 import ./tools { Tool, WallInTheWay }
 
 test "the census counts cells, founders and each color's share of the edge" {

@@ -3,9 +3,10 @@
 import math { tau }
 import shading { Vec2, direction }
 import ../rules/dish { Dish }
-import ./marks { Stroke, gap_radius }
+import ./gates { gap_radius }
 import ./parting { Parting }
 import ./plane
+import ./strokes { Stroke }
 
 // The ways that are tried are 5° apart.
 const way_count = 36

@@ -6,10 +6,11 @@ import ../rules/strain { Dye }
 import ./census { Census }
 import ./culture { Culture }
 import ./experiments { Experiment }
-import ./marks { Mark, Stroke }
+import ./marks { Mark }
 import ./plane
 import ./remix
 import ./samples { dab, in_parts, only, poured, protocol_of }
+import ./strokes { Stroke }
 import ./tools { Tool }
 import ./trial { Trial }
 

@@ -4,10 +4,11 @@ import shading { Vec2, direction, random, sqrt, vec2 }
 import ../rules/lattice
 import ../rules/mix { Mix, Portion }
 import ../rules/strain { Dye }
-import ./marks { Mark, Stroke, wall_radius }
+import ./marks { Mark }
 import ./mutagen { Mutagen }
 import ./plane
 import ./protocol { Protocol }
+import ./strokes { Stroke, wall_radius }
 
 pub table Experiment | title: Str {
   luck               | "Pure luck"

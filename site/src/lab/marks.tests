@@ -1,5 +1,7 @@
 import shading { vec2 }
+import ./plane
 import ./samples
+import ./strokes { wall_radius }
 
 // A wall from rim to rim, down the middle of the dish.
 const divider = Stroke { from: vec2(0, -170), to: vec2(0, 170), radius: wall_radius }

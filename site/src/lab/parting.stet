@@ -2,8 +2,8 @@
 import shading { Vec2 }
 import ../rules/dish { Dish }
 import ../rules/lattice { Site }
-import ./marks { Stroke }
 import ./plane
+import ./strokes { Stroke }
 
 // A pen and the open dish have to be joined if both come this near the tap.
 const reach: F32 = 10

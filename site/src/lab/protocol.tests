@@ -1,8 +1,8 @@
 import shading { vec2 }
 import ../rules/mix { Mix }
 import ./experiments { Experiment }
-import ./marks { Stroke }
 import ./samples { dab, luck, only, protocol_of, square, with_rate }
+import ./strokes { Stroke }
 
 const pillar = Mark.wall(Stroke.dot(vec2(0, 0), 9))
 

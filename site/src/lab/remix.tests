@@ -1,9 +1,9 @@
 import shading { Vec2, vec2 }
 import ../rules/strain { Dye, Rate }
 import ./experiments { Experiment }
-import ./marks { Stroke }
 import ./plane
 import ./samples { dab, only, with_rate }
+import ./strokes { Stroke }
 
 test "dabs that were alike take the whole mix, and the rest stays as it was" {
   pillar = Mark.wall(Stroke.dot(vec2(40, 0), 9))

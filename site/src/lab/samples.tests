@@ -9,8 +9,9 @@ import ../rules/strain { Dye, Rate, Strain }
 import ./census { Census }
 import ./culture { Culture }
 import ./experiments { Experiment }
-import ./marks { Mark, Stroke, wall_radius }
+import ./marks { Mark }
 import ./protocol { Protocol }
+import ./strokes { Stroke, wall_radius }
 
 // A test has to pass with any luck, so slow/other-luck.sh tries other numbers here.
 const first_seed = 0

@@ -1,9 +1,11 @@
 // What each tool leaves in the dish.
-import shading { Vec2, vec2 }
+import shading { Vec2 }
 import ../rules/dish { Dish }
 import ../rules/mix { Mix }
 import ./cuts
-import ./marks { Mark, Stroke, wall_radius }
+import ./gates
+import ./marks { Mark }
+import ./strokes { Stroke, wall_radius }
 
 pub table Tool | label: Str | radius: F32 | hint: Str {
   trace        | "Trace"    | 0           | "Tap a cell or two to see their ancestry. Scroll or pinch to zoom, and drag to move."
@@ -15,20 +17,15 @@ pub table Tool | label: Str | radius: F32 | hint: Str {
 }
 
 const pillar_radius: F32 = 9
-const shortest_gate: F32 = 14
-const usual_gate: F32 = 70
 
 // A tap is a stroke that ends where it starts.
 pub fn Tool.stroke(self, from: Vec2, to: Vec2) -> Stroke {
   match self {
     :wall if from == to => Stroke.dot(to, pillar_radius)
-    :gate if is_too_short(from, to) => facing_the_center(to)
+    :gate => gates.between(from, to)
     else => Stroke { from, to, radius: @radius }
   }
 }
-
-// A gate that's dragged no further than this is taken for a tap where the drag ends.
-fn is_too_short(from: Vec2, to: Vec2) -> Bool { (to - from).length() < shortest_gate }
 
 pub data WallInTheWay {}
 
@@ -58,10 +55,11 @@ pub fn Tool.mark(
   }
 }
 
+// Gate cuts a wall that it taps, and anywhere else it builds one.
 fn gate_mark(from: Vec2, to: Vec2, plate: Dish) -> Mark {
-  if is_too_short(from, to) and cuts.is_on_wall(plate, to) { return :cut(to) }
-  gate = Tool.gate.stroke(from, to)
-  if marks.is_blocked(gate, plate) { fail WallInTheWay {} }
+  if gates.is_tap(from, to) and cuts.is_on_wall(plate, to) { return :cut(to) }
+  gate = gates.between(from, to)
+  if gates.is_blocked(gate, plate) { fail WallInTheWay {} }
   :gate(gate)
 }
 
@@ -70,7 +68,7 @@ pub fn gate_preview(from: Vec2, to: Vec2, plate: Dish) -> List<Stroke> {
   mark = gate_mark(from, to, plate) catch WallInTheWay(_) { return [] }
   match mark {
     :cut(at) => cuts.through(plate, at)
-    :gate(gate) => marks.wings_of(gate)
+    :gate(gate) => gates.wings_of(gate)
       .filter(wing => wing.sites().any(site => plate.ground[site] is :open | :wall))
     else => panic("it's a gate or a cut")
   }
@@ -80,10 +78,4 @@ pub fn gate_preview(from: Vec2, to: Vec2, plate: Dish) -> List<Stroke> {
 pub fn Tool.has_room(self, from: Vec2, to: Vec2, plate: Dish) -> Bool {
   under = @stroke(from, to).sites().map(site => plate.ground[site])
   under.has(:open) or (self is not :yeast and under.has(:wall))
-}
-
-// Most colonies spread from the center, so a gate that faces it is in their way.
-fn facing_the_center(at: Vec2) -> Stroke {
-  wing = (at.normalize() else vec2(1, 0)).perpendicular() * (usual_gate / 2)
-  Stroke { from: at - wing, to: at + wing, radius: wall_radius }
 }

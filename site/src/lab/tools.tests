@@ -1,6 +1,6 @@
 import math { tau }
 import random
-import shading { direction }
+import shading { direction, vec2 }
 import ../rules/lattice
 import ../rules/pens
 import ./census { Census }

@@ -1,9 +1,10 @@
 import shading { Vec2, vec2 }
 import ../rules/mix { Mix }
-import ./marks { Mark, Stroke }
+import ./marks { Mark }
 import ./remix
 import ./samples { dab, only, protocol_of, square, with_rate }
 import ./scores { Verdict }
+import ./strokes { Stroke }
 
 fn run(given: Protocol, seed: Int = 0) -> Trial {
   var done = Trial { title: "", given, luck: samples.luck(seed) }

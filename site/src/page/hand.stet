@@ -5,7 +5,7 @@ import extra/gestures { Motion }
 import extra/zoomable/zoom { Zoom }
 import widgets/toasts
 import ../lab/building { Answer, Builder, Drag }
-import ../lab/marks { Stroke }
+import ../lab/strokes { Stroke }
 import ../lab/tools { Tool }
 import ./bench
 import ./framing { Framing }

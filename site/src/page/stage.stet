@@ -4,7 +4,7 @@ import gpu
 import graphics
 import shading { white }
 import extra/zoomable/buttons
-import ../lab/marks { Stroke }
+import ../lab/strokes { Stroke }
 import ../picture/ink { Ink }
 import ../picture/painter { Painter }
 import ../picture/threads

@@ -1,7 +1,8 @@
-import ../lab/marks { Mark, Stroke }
+import ../lab/marks { Mark }
 import ../lab/mutagen { Mutagen }
 import ../lab/protocol { Protocol }
 import ../lab/samples { dab, only, protocol_of }
+import ../lab/strokes { Stroke }
 
 fn color_at(pixels: [u8], x: Int, y: Int) -> u32 {
   pixels.be32(4 * ((y + 160) / 2 * side + (x + 160) / 2)) else panic("it's in the picture")
