@@ -4,7 +4,7 @@ import math { tau }
 import shading { Vec2, direction }
 import ../rules/dish { Dish }
 import ./gates { gap_radius }
-import ./parting { Parting }
+import ./parting { Side }
 import ./plane
 import ./strokes { Stroke }
 
@@ -32,11 +32,22 @@ pub fn is_on_wall(plate: Dish, point: Vec2) -> Bool {
 pub fn through(plate: Dish, tapped: Vec2) -> List<Stroke> {
   ways = ways_through(plate, tapped)
   usual = shortest(ways).gap
-  parted = Parting.left_by(usual, plate, tapped) else return [usual]
+  at_wall = parting.beside_tapped_wall(plate, tapped)
+  joined = parting.joined_by(usual, plate, tapped)
+
+  // Most gaps join all that's there. That saves exploring the whole dish in each frame's preview.
+  if at_wall.all(site => joined.has(site)) { return [usual] }
+
+  sides = parting.sides_to_join(plate, at_wall)
+  if sides.all(side => side.is_among(joined)) { [usual] } else { joining(sides, ways) }
+}
+
+// The way that best joins these sides, with a link from it to each.
+fn joining(sides: [Side], ways: [Way]) -> List<Stroke> {
   best = ways.min_by(
-    way => way.length() + cost_of_turning * parted.links_from(way.gap).sum(Stroke.length)
+    way => way.length() + cost_of_turning * sides.sum(side => side.link_from(way.gap).length())
   ) else panic("a way is left")
-  [best.gap] + parted.links_from(best.gap)
+  [best.gap] + sides.map(side => side.link_from(best.gap))
 }
 
 fn ways_through(plate: Dish, tapped: Vec2) -> List<Way> {

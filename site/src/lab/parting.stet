@@ -1,4 +1,8 @@
-// What a wall keeps apart, near a tap on it.
+// What a wall keeps apart, near a tap on it, so that a cut can join a pen to the open dish.
+//
+// rules/pens.stet won't do for this. It only says whether a cell is in some pen, and stops looking
+// at the first glass. A cut has to know of pens that have no cells, of which sites are in the same
+// one, and of how large each part is.
 import shading { Vec2 }
 import ../rules/dish { Dish }
 import ../rules/lattice { Site }
@@ -14,60 +18,31 @@ const lookout: F32 = 14
 // A wall that's drawn freehand, to a thin tip or round founders has holes of up to this many sites.
 const largest_chink = 6
 
-// All that can be reached from some site without crossing a wall. Its `landings` are its sites that
-// touch the tapped wall, within reach of the tap.
-data Area { size: Int = 0, is_pen: Bool = true, landings: List<Site> = [] }
+// ## Near the tap
 
-// The pens that the tapped wall has beside it, and the parts of the open dish.
-pub type Parting { pens: List<Area>, outside: List<Area> }
-
-// There's none unless this gap would leave one of those pens shut off from the open dish.
-pub fn Parting.left_by(gap: Stroke, plate: Dish, tapped: Vec2) -> Parting? {
-  (beside, opened) = (beside_tapped_wall(plate, tapped), Set.of(gap.sites()))
-  joined = spread(gap.sites(), tapped, lookout, site => {
-    plate.ground[site] is :open | :cell(_) or (plate.ground[site] is :wall and opened.has(site))
-  })
-
-  // Most gaps join all that's there. That saves exploring the whole dish in each frame's preview.
-  if beside.all(site => joined.has(site)) { return none }
-
-  areas = areas_of(plate, beside)
-  pens = without_chinks(areas.filter(area => area.is_pen))
-  outside = without_chinks(areas.filter(area => not area.is_pen))
-  if pens.is_empty() or outside.is_empty() { return none }
-  parted = Parting { pens, outside }
-  if parted.goals().all(goal => goal.any(site => joined.has(site))) { none } else { parted }
-}
-
-// A gap has to come to one site in each of these.
-fn Parting.goals(self) -> List<List<Site>> {
-  @pens.map(pen => pen.landings) + [@outside.flat_map(area => area.landings)]
-}
-
-// The shortest strokes that lead on from a gap to each pen, and to the open dish.
-pub fn Parting.links_from(self, gap: Stroke) -> List<Stroke> {
-  @goals().map(goal => {
-    goal
-        .map(plane.position)
-        .map(to => Stroke { ..gap, from: plane.nearest_on_segment(to, gap.from, gap.to), to })
-        .min_by(Stroke.length)
-      else panic("an area is found from a landing")
-  })
-}
-
-// The tapped wall is all that's joined to the tap within reach, and not one that's only near it.
-fn beside_tapped_wall(plate: Dish, tapped: Vec2) -> List<Site> {
+// The sites that touch the tapped wall. That's all the wall that's joined to the tap within reach,
+// and not one that's only near it.
+pub fn beside_tapped_wall(plate: Dish, tapped: Vec2) -> List<Site> {
   start = plane.nearest_site(tapped) else return []
-  spread([start], tapped, reach, site => plate.ground[site] is :wall)
+  flood_near(tapped, reach, [start], site => plate.ground[site] is :wall)
     .into_list()
     .filter(site => plate.ground[site] is :open | :cell(_))
 }
 
-// The sites that are come to, by going on from each that `lets_through`, which the glass mustn't.
-fn spread(
-  take waiting: List<Site>,
+// The sites near the tap that could be reached from a gap, once it was cut.
+pub fn joined_by(gap: Stroke, plate: Dish, tapped: Vec2) -> Set<Site> {
+  opened = Set.of(gap.sites())
+  flood_near(tapped, lookout, gap.sites(), site => {
+    plate.ground[site] is :open | :cell(_) or (plate.ground[site] is :wall and opened.has(site))
+  })
+}
+
+// The sites within a circle that are come to, by going on from each that `lets_through`, which the
+// glass mustn't. Their order settles a tie between two links, so another would move some cuts.
+fn flood_near(
   middle: Vec2,
   radius: F32,
+  take waiting: List<Site>,
   lets_through: fn(Site) -> Bool,
 ) -> Set<Site> {
   var reached = Set<Site>()
@@ -82,18 +57,50 @@ fn spread(
   reached
 }
 
-fn areas_of(plate: Dish, take landings: List<Site>) -> List<Area> {
+// ## In the whole dish
+
+// A pen or the open dish, by those of its sites that touch the tapped wall.
+pub type Side { at_wall: List<Site> }
+
+// Each pen that has some of these sites, and then the open dish. There's nothing to join unless
+// the wall has both kinds beside it.
+pub fn sides_to_join(plate: Dish, at_wall: [Site]) -> List<Side> {
+  areas = areas_of(plate, at_wall)
+  pens = without_chinks(areas.filter(area => area.is_pen))
+  outside = without_chinks(areas.filter(area => not area.is_pen))
+  if pens.is_empty() or outside.is_empty() { return [] }
+  open_dish = Side { at_wall: outside.flat_map(area => area.at_wall) }
+  pens.map(pen => Side { at_wall: pen.at_wall }) + [open_dish]
+}
+
+pub fn Side.is_among(self, joined: Set<Site>) -> Bool { @at_wall.any(site => joined.has(site)) }
+
+// The shortest stroke that leads on from a gap to this side.
+pub fn Side.link_from(self, gap: Stroke) -> Stroke {
+  @at_wall
+      .map(plane.position)
+      .map(to => Stroke { ..gap, from: plane.nearest_on_segment(to, gap.from, gap.to), to })
+      .min_by(Stroke.length)
+    else panic("a side is found from one of its sites")
+}
+
+// All that can be reached from some site without crossing a wall.
+data Area { size: Int = 0, is_pen: Bool = true, at_wall: List<Site> = [] }
+
+fn areas_of(plate: Dish, take at_wall: List<Site>) -> List<Area> {
   var is_seen = List.filled(lattice.site_count, false), areas = List<Area>()
-  while not landings.is_empty() {
-    area = explore(plate, edit is_seen, landings[0])
-    areas.push(Area { ..area, landings: landings.filter(site => is_seen[site]) })
-    landings.retain(site => not is_seen[site])
+  while not at_wall.is_empty() {
+    area = measure_area(plate, edit is_seen, at_wall[0])
+    areas.push(Area { ..area, at_wall: at_wall.filter(site => is_seen[site]) })
+    at_wall.retain(site => not is_seen[site])
   }
 
   areas
 }
 
-fn explore(plate: Dish, edit is_seen: List<Bool>, start: Site) -> Area {
+// This may cover all 93,000 sites in each frame of a preview, which is too many for `flood_near`.
+// Here the order doesn't matter, so each site need only be queued once.
+fn measure_area(plate: Dish, edit is_seen: List<Bool>, start: Site) -> Area {
   var area = Area {}, waiting: List<Site> = [start]
   is_seen[start] = true
   while waiting.pop() is some(site) {
