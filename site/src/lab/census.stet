@@ -7,7 +7,9 @@ import ../rules/strain { Dye }
 import ./culture
 
 // A dish that's growing is counted this often.
-pub const ticks_per_count = 20
+const ticks_per_count = 20
+
+pub fn is_regular_count(clock: Int) -> Bool { clock % ticks_per_count == 0 }
 
 // The number of cells of each dye, in the order of `Dye.all`.
 pub data Tally { counts: List<Int> = List.filled(Dye.all.size, 0) }
@@ -83,6 +85,11 @@ pub fn Census.is_over(self) -> Bool { not @is_growing and not @has_buds }
 
 // The same, without the cost of a count.
 pub fn is_over(plate: Dish) -> Bool { not is_growing(plate) and not has_buds(plate) }
+
+// The clock only stops at a regular count, on the bench and in a trial alike. So an extra count, as
+// for a pause, can't cut a run short.
+pub fn Census.stops_clock(self) -> Bool { is_regular_count(@clock) and @is_over() }
+pub fn stops_clock(plate: Dish) -> Bool { is_regular_count(plate.clock) and is_over(plate) }
 
 // The cells that face open agar count. So do those that have reached the rim, or have grown to a
 // wall in a pen, or else the fastest strain would seem to die out as it arrived. Outside pens,

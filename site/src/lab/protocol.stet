@@ -29,7 +29,7 @@ pub fn Protocol.grow(self, seed: Int) -> Culture {
   claim if @is_level() { is_level(result.dish.tree.cells) }
 
   var run = @pour(seed)
-  while not census.is_over(run.dish) { grow_until_count(edit run, @mutating) }
+  while not census.stops_clock(run.dish) { run.tick(@mutating) }
   run
 }
 
@@ -37,15 +37,14 @@ pub fn Protocol.grow(self, seed: Int) -> Culture {
 pub fn Protocol.chart(self, seed: Int) -> List<Census> {
   var run = @pour(seed), history = List<Census>()
   loop {
-    counted = Census.of(run.dish)
-    if counted.edge.total() > 0 { history.push(counted) }
-    if counted.is_over() { return history }
-    grow_until_count(edit run, @mutating)
-  }
-}
+    if census.is_regular_count(run.dish.clock) {
+      counted = Census.of(run.dish)
+      if counted.edge.total() > 0 { history.push(counted) }
+      if counted.stops_clock() { return history }
+    }
 
-fn grow_until_count(edit run: Culture, mutating: Mutagen) {
-  for _ in 0..census.ticks_per_count { run.tick(mutating) }
+    run.tick(@mutating)
+  }
 }
 
 // The same, with every advantage taken away.

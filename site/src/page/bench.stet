@@ -105,14 +105,7 @@ pub fn add(added: [Mark]) {
   notebook.record(@current.dish)
 }
 
-// The clock only stops at a regular count, so the count for a pause can't cut a run short.
-pub fn tick() {
-  if viewer.is_away or (is_at_regular_count() and notebook.latest.is_over()) { return }
-  @current.tick(pipette.mutating)
-  if is_at_regular_count() { notebook.record(@current.dish) }
-}
-
-fn is_at_regular_count() -> Bool { @current.dish.clock % census.ticks_per_count == 0 }
+pub fn tick() { @current.tick(pipette.mutating) }
 
 // ## Keeping a person's work
 

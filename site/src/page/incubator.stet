@@ -4,6 +4,7 @@ import ../lab/census { Census }
 import ../lab/culture
 import ./bench
 import ./notebook
+import ./viewer
 
 table Speed | label: Str | hours_per_second: F64 {
   slow      | "¼×"       | 0.25
@@ -22,6 +23,13 @@ pub fn toggle_pause() {
   if @is_paused { notebook.record(bench.current.dish) }
 }
 
+// One tick of the student's own dish, unless it's waiting or its run has ended.
+pub fn advance() {
+  if viewer.is_away or notebook.latest.stops_clock() { return }
+  bench.tick()
+  if census.is_regular_count(bench.current.dish.clock) { notebook.record(bench.current.dish) }
+}
+
 task grow {
   var last_frame = await Window.next_frame(), ticks_due = 0.5
   loop {
@@ -32,7 +40,7 @@ task grow {
     last_frame = now
     ticks_due += seconds * @speed.hours_per_second * F64(culture.ticks_per_hour)
     while ticks_due >= 1.0 {
-      bench.tick()
+      advance()
       ticks_due -= 1.0
     }
   }

@@ -2,6 +2,7 @@
 import ../lab/culture
 import ../lab/experiments { Experiment }
 import ./bench
+import ./incubator
 import ./notebook
 import ./tracer
 import ./viewer
@@ -21,7 +22,7 @@ task give_way {
 
 task open {
   bench.choose(:luck)
-  for _ in 0..head_start_hours * culture.ticks_per_hour { bench.tick() }
+  for _ in 0..head_start_hours * culture.ticks_per_hour { incubator.advance() }
 }
 
 task move_on {
