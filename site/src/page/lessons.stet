@@ -4,9 +4,16 @@ import widgets/tabs
 import ../lab/experiments { Experiment }
 import ./bench
 import ./hand
+import ./trials
+import ./viewer
+import ./work
+
+// The lesson is beside a trial's dish too, while one is open.
+live may_be_false = bench.experiment.is_changed_in(bench.set_up)
+  or (viewer.is_away and trials.kept is some(kept) and bench.experiment.is_changed_in(kept.given))
 
 fn choose(experiment: Experiment) {
-  bench.choose(experiment)
+  work.choose(experiment)
   hand.show_all()
 }
 
@@ -32,7 +39,7 @@ pub view Lessons() {
     </tabs.Tabs>
     <tabs.Panel id="experiments">{bench.experiment.lesson()}</tabs.Panel>
     <p class="changed" role="status">
-      if bench.may_lesson_be_false { "You've changed this dish, so this may no longer be true." }
+      if @may_be_false { "You've changed this dish, so this may no longer be true." }
     </p>
   </section>
 }

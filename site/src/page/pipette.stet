@@ -3,7 +3,7 @@ import ../lab/experiments { Experiment }
 import ../lab/mutagen { Frequency, Mutagen }
 import ../picture/palette
 import ../rules/mix { Mix }
-import ./bench
+import ./work
 
 pub var contents = Mix.even()
 pub var mutating = Mutagen {}
@@ -63,7 +63,7 @@ pub view Pipette() {
     <button
       class="small"
       data-tip="Go back to hour 0 with this mix, and keep what you built"
-      on.click={bench.start_over()}
+      on.click={work.start_over()}
     >
       "Start over with this mix"
     </button>

@@ -1,6 +1,5 @@
 // The button that runs a trial, and the report of it that's below the bench.
 import ../lab/trial { Tray, Trial, turn_count }
-import ./bench
 import ./standings { Explanation, Standings }
 import ./trays { Pictures }
 import ./trials
@@ -10,7 +9,7 @@ import ./words
 const outdated = "This trial is of the dish as it was, before your changes."
 
 fn run() {
-  if bench.run_trial() { show() }
+  if trials.start() { show() }
 }
 
 fn show() {
@@ -39,7 +38,7 @@ pub view TrialButtons() {
     // This leaves out the count, or a screen reader would read it forty times.
     <p class="sr-only" role="status">
       if trials.kept is some(shown) { "The trial is {words.stage_of(shown, trials.is_running)}." }
-      if bench.has_changed_since_trial { " {outdated}" }
+      if trials.is_outdated { " {outdated}" }
     </p>
   </section>
 }
@@ -47,7 +46,7 @@ pub view TrialButtons() {
 view Progress(shown: Trial) {
   <div class="progress">
     <small>{words.progress(shown, trials.is_running)}</small>
-    if bench.has_changed_since_trial {
+    if trials.is_outdated {
       <small class="outdated">{outdated}</small>
     }
     if trials.is_running {

@@ -6,6 +6,7 @@ import ./incubator
 import ./notebook
 import ./tracer
 import ./viewer
+import ./work
 
 var is_touring = true
 
@@ -16,12 +17,12 @@ pub fn end() { @is_touring = false }
 
 // A screen reader's clicks may come with no press of a key or the pointer.
 task give_way {
-  await until bench.has_work
+  await until work.has_any
   end()
 }
 
 task open {
-  bench.choose(:luck)
+  work.choose(:luck)
   for _ in 0..head_start_hours * culture.ticks_per_hour { incubator.advance() }
 }
 
@@ -33,7 +34,7 @@ task move_on {
     await sleep(3s)
     show_survivors_of_this_dish()
     await sleep(7s)
-    bench.choose(after(bench.experiment))
+    work.choose(after(bench.experiment))
   }
 }
 

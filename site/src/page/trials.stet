@@ -2,6 +2,7 @@
 import worker
 import widgets/toasts
 import ../lab/trial { Trial, turn_count }
+import ./bench
 import ./grower
 import ./viewer
 
@@ -9,10 +10,26 @@ pub var kept: Trial? = none
 pub var is_put_away = false
 pub live is_running = grow.running
 pub live is_offering_undo = offer_undo.running
+pub live is_outdated = @kept is some(shown) and shown.given != bench.set_up
 
-pub fn start(fresh: Trial) {
+// Grows what "Run again" would pour, many times over and off the bench. Gives false if it's
+// refused.
+pub fn start() -> Bool {
+  if bench.set_up.dyes().is_empty() {
+    toasts.show("A trial needs yeast. Dab some in the dish first.")
+    return false
+  }
+
+  fresh = Trial {
+    title: bench.experiment.title,
+    has_changes: bench.experiment.is_changed_in(bench.set_up),
+    given: bench.set_up,
+    luck: bench.new_luck(),
+  }
+
   take_the_place(fresh)
   grow(fresh)
+  true
 }
 
 pub fn stop() { grow.stop() }
