@@ -2,8 +2,9 @@
 import math { tau }
 import test_tabs { BrowserTab, css, open_tab, role, wait }
 import ./helpers {
-  brightness, color_at, colors_around, drag, dye_of, fill_dish, grow, hue_of, is_agar, is_rich_food,
-  is_white, place_of, point_at, touch, is_wall, is_yeast, look, open_lab, through_microscope,
+  brightness, color_at, colors_around, drag, dye_of, fill_dish, grow, has_notice, hue_of, is_agar,
+  is_rich_food, is_wall, is_white, is_yeast, look, open_lab, place_of, point_at, through_microscope,
+  touch,
 }
 import ./rules/strain { Dye }
 
@@ -87,7 +88,7 @@ test "a ring shows what the tool will cover, and a tap on the colony is explaine
   expect is_agar(color_at(tab, 100, 0))
 
   touch(tab, 0, 0)
-  expect tab.has_text(css(".toast"), "There's no bare agar there.")
+  expect has_notice(tab, "There's no bare agar there.")
 }
 
 test "zooming in enlarges the dish, and a tool still lands under the pointer" {

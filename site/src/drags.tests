@@ -3,8 +3,8 @@ import random { Rng }
 import shading { vec2 }
 import test_tabs { BrowserTab, becomes_true, css, wait }
 import ./helpers {
-  drag, figure, fill_dish, founders, has_notice, is_said_to_be_changed, open_lab, open_paused,
-  pixel_of, point_at, use_by_keys, walk,
+  drag, figure, fill_dish, founders, has_only_notice, is_said_to_be_changed, notices, open_lab,
+  open_paused, pixel_of, point_at, use_by_keys, walk,
 }
 import ./lab/plane
 import ./lab/tools { Tool }
@@ -13,10 +13,6 @@ import ./rules/lattice
 with test_tabs
 
 const no_room = "There's no bare agar there. Work ahead of the edge, or run again."
-
-fn was_refused_once(tab: BrowserTab) -> Bool {
-  tab.count(css(".toast")) == 1 and has_notice(tab, no_room)
-}
 
 fn swipe(tab: BrowserTab, places: [(F64, F64)]) {
   for k, (x, y) in places.map(((x, y)) => pixel_of(tab, x, y)) {
@@ -41,7 +37,7 @@ test "a drag across a full dish is refused once, by mouse, finger or keys, and s
         else => use_by_keys(tab, tool, [(-20.0, -10.0), (20.0, -10.0)])
       }
 
-      expect (tool, way, was_refused_once(tab)) == (tool, way, true)
+      expect (tool, way, has_only_notice(tab, no_room)) == (tool, way, true)
       wait(6s)
     }
   }
@@ -58,12 +54,12 @@ test "a swipe beside the dish doesn't stop starting over from taking the pipette
   tab = open_lab()
   for button in ["Pause", "Only Gold", "Yeast"] { tab.click(button) }
   drag(tab, (-160, -150), (-150, -165))
-  expect was_refused_once(tab)
+  expect has_only_notice(tab, no_room)
   wait(6s)
 
   for button in ["Only Coral", "Start over with this mix"] { tab.click(button) }
   expect founders(tab) == [figure(tab, "#cells"), 0, 0, 0, 0] and 1300 < founders(tab)[0] < 1550
-  expect tab.count(css(".toast")) == 0
+  expect notices(tab).is_empty()
 }
 
 test "a streak from the colony onto bare agar is all there in the next run" {
@@ -76,7 +72,7 @@ test "a streak from the colony onto bare agar is all there in the next run" {
   tab.pointer_down()
   for y in 41..=140 { point_at(tab, 0, F64(-y)) }
   tab.pointer_up()
-  expect tab.count(css(".toast")) == 0 and 400 < founders(tab).sum() - before < 620
+  expect notices(tab).is_empty() and 400 < founders(tab).sum() - before < 620
 
   tab.click("Run again")
   expect 960 < founders(tab)[1] - founders(tab)[0] < 1120
@@ -91,7 +87,7 @@ test "a pinch keeps what its first finger had already built, and nothing that ha
     tab.finger_down(css("#dish"), 60, 60, finger: 2)
     tab.finger_up()
     tab.finger_up(finger: 2)
-    expect is_said_to_be_changed(tab) == has_room and tab.count(css(".toast")) == 0
+    expect is_said_to_be_changed(tab) == has_room and notices(tab).is_empty()
   }
 }
 
@@ -135,7 +131,7 @@ test "no drag without room leaves anything, whatever its tool, its course and it
       tab.key_up("space")
       expect (tool, course, tab.texts(css(".figures, .shares"))) == (tool, course, before)
       is_told = tool is not :trace and ending == "let go"
-      expect if is_told { was_refused_once(tab) } else { tab.count(css(".toast")) == 0 }
+      expect if is_told { has_only_notice(tab, no_room) } else { notices(tab).is_empty() }
       wait(6s)
     }
   }
@@ -177,7 +173,7 @@ test "a drag that has room at its start, in its middle or at its end is all in t
   var course = course_in(:colony, edit luck)
   course.insert([0, 1, course.size][turn], (125.0, 20.0))
   use_by_keys(tab, "Food", course)
-  expect tab.count(css(".toast")) == 0
+  expect notices(tab).is_empty()
 
   // Rich food adds two units to a site, unless one of the drop's founders is there first.
   tab.click("Run again")

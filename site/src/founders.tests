@@ -1,6 +1,9 @@
 // The line that gives each color's founders.
 import test_tabs { BrowserTab, becomes_true, css, wait }
-import ./helpers { figure, founders, open_panels, use_by_keys, wait_for_pictures }
+import ./helpers {
+  dab_only, figure, founders, open_dish, open_empty_dish, open_panels, open_paused, run_short_trial,
+  use_by_keys,
+}
 
 with test_tabs
 
@@ -8,17 +11,14 @@ fn line(tab: BrowserTab) -> List<Text> { tab.texts(css("#founders")) }
 
 test "the line adds up every dab and streak, in the pipette's order, and an empty dish has none" {
   set_time_limit(5m)
-  tab = open_panels()
-  for button in ["Empty dish", "Pause"] { tab.click(button) }
+  tab = open_empty_dish()
   expect line(tab).is_empty()
 
-  tab.click("Only Violet")
-  use_by_keys(tab, "Yeast", [(0.0, 0.0)])
+  dab_only(tab, "Violet", 0)
   violet = figure(tab, "#cells")
   expect line(tab) == ["Founders: Violet {violet}"]
 
-  tab.click("Only Gold")
-  use_by_keys(tab, "Yeast", [(-30.0, 0.0)])
+  dab_only(tab, "Gold", -30)
   use_by_keys(tab, "Yeast", [(-60.0, 30.0), (60.0, 30.0)])
   gold = figure(tab, "#cells") - violet
   expect line(tab) == ["Founders: Gold 1,{(gold - 1000).zero_pad(3)}, Violet {violet}"]
@@ -51,8 +51,7 @@ fn two_thirds_of(total: Int) -> Int { (2 * total + 1) / 3 }
 
 test "a tap is measured by itself, among the founders that miss a pillar" {
   set_time_limit(5m)
-  tab = open_panels()
-  for button in ["Empty dish", "Pause"] { tab.click(button) }
+  tab = open_empty_dish()
   use_by_keys(tab, "Wall", [(10.0, 0.0)])
   mix_two_to_one(tab)
   use_by_keys(tab, "Yeast", [(0.0, 0.0)])
@@ -60,8 +59,7 @@ test "a tap is measured by itself, among the founders that miss a pillar" {
   coral = two_thirds_of(total)
   expect 50 < total < 110 and line(tab) == ["Founders: Coral {coral}, Gold {total - coral}"]
 
-  tab.click("Only Gold")
-  use_by_keys(tab, "Yeast", [(-80.0, 0.0)])
+  dab_only(tab, "Gold", -80)
   expect line(tab) == ["Founders: Coral {coral}, Gold {figure(tab, "#cells") - coral}"]
 }
 
@@ -87,19 +85,16 @@ test "starting over and running again measure the drop afresh, and Undo brings b
 
 test "the line is that of a trial's dish while it's open, and then the student's own again" {
   set_time_limit(5m)
-  tab = open_panels()
-  for button in ["Pause", "A slight advantage", "Run a trial"] { tab.click(button) }
-  wait_for_pictures(tab, 2)
-  tab.click("Stop")
+  tab = open_paused()
+  tab.click("A slight advantage")
+  run_short_trial(tab, finished: 2)
 
   // This dab isn't in the trial, so the two dishes can't have the same line by luck.
-  tab.click("Only Gold")
-  use_by_keys(tab, "Yeast", [(60.0, 0.0)])
+  dab_only(tab, "Gold", 60)
   own = founders(tab)
   expect 9 * own[1] - own.sum() > 500
 
-  tab.click("Control 1")
-  wait(15ms)
+  open_dish(tab, "Control 1")
   control = founders(tab)
   expect (9 * control[1] - control.sum()).abs() < 9
   expect tab.has_text(css("#families"), "Of {control.sum().with_commas()} founders")

@@ -1,8 +1,8 @@
 // What the Gate tool does where there are walls already.
 import test_tabs { BrowserTab, css, wait }
 import ./helpers {
-  build_pen, color_at, drag, figure, is_agar, is_wall, is_white, look, open_lab, open_panels,
-  point_at, touch, walk,
+  build_pen, chart_tops, color_at, drag, figure, has_notice, is_agar, is_wall, is_white, look,
+  open_lab, open_panels, point_at, touch, walk,
 }
 
 with test_tabs
@@ -45,8 +45,7 @@ test "a gate that another wall would block isn't shown or built, now or in the n
     look(tab)
     expect has_outline(tab, 20, y - 3.0) != is_refused
     tab.pointer_up()
-    expect tab.texts(css(".toast")).any(text => text.contains("Another wall is in the way"))
-      == is_refused
+    expect has_notice(tab, "Another wall is in the way") == is_refused
   }
 
   for _ in 0..2 {
@@ -58,19 +57,13 @@ test "a gate that another wall would block isn't shown or built, now or in the n
   }
 }
 
-fn chart_tops(tab: BrowserTab) -> List<Text> {
-  outline = tab.attribute(css(".chart polygon:nth-child(3)"), "points") else panic("it's drawn")
-  corners = outline.split(' ').list()
-  corners[..corners.size / 2].map(corner => "{corner}")
-}
-
 test "the keys cut a full pen open, which leaves the chart's earlier hours as they were" {
   set_time_limit(5m)
   tab = open_panels()
   build_pen(tab)
   wait(20s)
   tab.click("Pause")
-  (penned, before) = (figure(tab, "#cells"), chart_tops(tab))
+  (penned, before) = (figure(tab, "#cells"), chart_tops(tab, :mint))
 
   // A gate along the outside of the wall is refused, as it is from the pointer.
   tab.press_in(css("#dish"), "4")
@@ -78,11 +71,11 @@ test "the keys cut a full pen open, which leaves the chart's earlier hours as th
   tab.key_down("space")
   walk(tab, (25.0, 20.0), (25.0, -20.0))
   tab.key_up("space")
-  expect tab.has_text(css(".toast"), "Another wall is in the way") and chart_tops(tab) == before
+  expect has_notice(tab, "Another wall is in the way") and chart_tops(tab, :mint) == before
 
   walk(tab, (25.0, -20.0), (20.0, 10.0))
   tab.press("space")
-  after = chart_tops(tab)
+  after = chart_tops(tab, :mint)
   expect after.size == before.size > 20 and after[..after.size - 1] == before[..before.size - 1]
 
   tab.click("Play")

@@ -30,6 +30,12 @@ pub fn open_paused() -> BrowserTab {
   tab
 }
 
+pub fn open_empty_dish() -> BrowserTab {
+  tab = open_paused()
+  tab.click("Empty dish")
+  tab
+}
+
 pub fn figure(tab: BrowserTab, id: Str) -> Int {
   tab.texts(css(id))[0].replace(",", "").to_int() else panic("a figure is a number")
 }
@@ -47,6 +53,21 @@ pub fn founders(tab: BrowserTab) -> List<Int> {
   })
 }
 
+// The outline of a color's band in the chart, as it's drawn.
+pub fn chart_outline(tab: BrowserTab, dye: Dye) -> Text {
+  tab.attribute(css(".chart polygon:nth-child({Int(dye) + 1})"), "points") else panic("it's drawn")
+}
+
+// The top of that band at each count, in percents of the chart from its top left.
+pub fn chart_tops(tab: BrowserTab, dye: Dye) -> List<(F64, F64)> {
+  corners = chart_outline(tab, dye).split(' ').list()
+  corners[..corners.size / 2].map(corner => {
+    [x, y] = corner.split(',').list().filter_map(number => number.to_float())
+      else panic("a corner is two numbers")
+    (x, y)
+  })
+}
+
 // The notices that are showing, newest first, without the button that dismisses each.
 pub fn notices(tab: BrowserTab) -> List<Text> {
   tab.texts(css(".toast")).map(text => text.replace(" ×", ""))
@@ -54,6 +75,15 @@ pub fn notices(tab: BrowserTab) -> List<Text> {
 
 pub fn has_notice(tab: BrowserTab, words: Str) -> Bool {
   notices(tab).any(text => text.contains(words))
+}
+
+pub fn has_only_notice(tab: BrowserTab, words: Str) -> Bool {
+  notices(tab).size == 1 and has_notice(tab, words)
+}
+
+// F8 goes to the newest notice.
+pub fn take_newest_undo(tab: BrowserTab) {
+  for key in ["f8", "enter"] { tab.press(key) }
 }
 
 // The line is a status, so that a screen reader announces it.
@@ -138,6 +168,12 @@ pub fn use_by_keys(tab: BrowserTab, tool: Str, places: [(F64, F64)]) {
   walk(tab, places[places.size - 1], (0.0, 0.0))
 }
 
+// Dabs one color, this far to the right of the center.
+pub fn dab_only(tab: BrowserTab, dye: Str, x: F64) {
+  tab.click("Only {dye}")
+  use_by_keys(tab, "Yeast", [(x, 0.0)])
+}
+
 pub fn color_at(tab: BrowserTab, x: F64, y: F64) -> TestColor {
   (across, down) = pixel_of(tab, x, y)
   tab.color_at(css("#dish"), across, down)
@@ -210,10 +246,23 @@ pub fn wait_for_pictures(tab: BrowserTab, count: Int) {
 
 // A trial of a paused dish, which has this many of its 40 so far.
 pub fn open_with_trial(finished: Int) -> BrowserTab {
-  tab = open_panels()
-  for button in ["Pause", "Run a trial"] { tab.click(button) }
+  tab = open_paused()
+  tab.click("Run a trial")
   wait_for_pictures(tab, finished)
   tab
+}
+
+// Runs a trial, and stops it when it has this many of its 40.
+pub fn run_short_trial(tab: BrowserTab, finished: Int = 1) {
+  tab.click("Run a trial")
+  wait_for_pictures(tab, finished)
+  tab.click("Stop")
+}
+
+pub fn open_dish(tab: BrowserTab, name: Str) {
+  tab.click(name)
+  wait(15ms)
+  expect tab.texts(css("#opened p")) == [name]
 }
 
 pub fn finish_trial(tab: BrowserTab) {

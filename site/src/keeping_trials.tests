@@ -1,7 +1,8 @@
 // A trial is the student's work.
 import test_tabs { BrowserTab, css, role, wait }
 import ./helpers {
-  dots, figure, open_panels, open_with_trial, pictures, use_by_keys, wait_for_pictures,
+  dots, figure, notices, open_panels, open_with_trial, pictures, take_newest_undo, use_by_keys,
+  wait_for_pictures,
 }
 
 with test_tabs
@@ -13,10 +14,6 @@ fn findings(tab: BrowserTab) -> List<Int> {
 }
 
 fn progress(tab: BrowserTab) -> Text { tab.texts(css(".trial-buttons .progress small"))[0] }
-
-fn take_newest_undo(tab: BrowserTab) {
-  for key in ["f8", "enter"] { tab.press(key) }
-}
 
 test "a trial goes on while it's put away, and outlasts running again" {
   set_time_limit(5m)
@@ -86,7 +83,7 @@ test "starting over or choosing the same experiment offers Undo for a trial alon
     expect tab.count(css("#trial")) == 0
     tab.click("Undo")
     wait(1s)
-    expect findings(tab) == before and tab.count(css(".toast")) == 0
+    expect findings(tab) == before and notices(tab).is_empty()
   }
 }
 

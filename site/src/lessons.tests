@@ -2,7 +2,8 @@
 import random
 import test_tabs { BrowserTab, css, role, wait }
 import ./helpers {
-  figure, is_said_to_be_changed, notices, open_panels, open_paused, use_by_keys, wait_for_pictures,
+  figure, is_said_to_be_changed, notices, open_dish, open_empty_dish, open_panels, open_paused,
+  run_short_trial, use_by_keys,
 }
 import ./lab/experiments { Experiment }
 import ./lab/mutagen { Frequency }
@@ -11,12 +12,6 @@ with test_tabs
 
 fn heading(tab: BrowserTab) -> Text { tab.texts(css("#trial h2"))[0] }
 
-fn run_short_trial(tab: BrowserTab) {
-  tab.click("Run a trial")
-  wait_for_pictures(tab, 1)
-  tab.click("Stop")
-}
-
 fn start_over_with_gold_at(tab: BrowserTab, rate: Str) {
   tab.type("Gold growth rate", rate)
   tab.click("Start over with this mix")
@@ -24,8 +19,7 @@ fn start_over_with_gold_at(tab: BrowserTab, rate: Str) {
 
 test "a faster Gold is a change once it's in the dish, and its trial says so" {
   set_time_limit(5m)
-  tab = open_panels()
-  tab.click("Pause")
+  tab = open_paused()
   tab.type("Gold growth rate", "130")
   expect not is_said_to_be_changed(tab)
   tab.click("Start over with this mix")
@@ -73,19 +67,17 @@ test "a wipe of plain agar is a change, and so is the rate of a color that has n
 test "a control has no advantage, but that isn't a change of the student's" {
   set_time_limit(5m)
   tab = open_paused()
-  for button in ["A slight advantage", "Run a trial"] { tab.click(button) }
-  wait_for_pictures(tab, 2)
-  for button in ["Stop", "Control 1"] { tab.click(button) }
-  wait(15ms)
-  expect tab.texts(css("#opened p")) == ["Control 1"]
+  tab.click("A slight advantage")
+  run_short_trial(tab, finished: 2)
+  open_dish(tab, "Control 1")
   expect tab.texts(css("#pace")) == ["The edge's mean growth rate is 100%."]
   expect not is_said_to_be_changed(tab) and heading(tab) == "A trial of “A slight advantage”"
 }
 
 test "an empty dish has no lesson to spoil" {
   set_time_limit(5m)
-  tab = open_panels()
-  for button in ["Pause", "Empty dish", "Common"] { tab.click(button) }
+  tab = open_empty_dish()
+  tab.click("Common")
   use_by_keys(tab, "Yeast", [(0.0, 0.0)])
   run_short_trial(tab)
   expect not is_said_to_be_changed(tab) and heading(tab) == "A trial of “Empty dish”"
@@ -173,8 +165,7 @@ test "a trial's dish that has changes says so too, though the student's own has 
   run_short_trial(tab)
   tab.click("They can change the growth rate")
   expect not is_said_to_be_changed(tab) and heading(tab).ends_with("with your changes")
-  tab.click("Dish 1")
-  wait(15ms)
+  open_dish(tab, "Dish 1")
   expect is_said_to_be_changed(tab)
   tab.click("Back to my dish")
   expect not is_said_to_be_changed(tab)

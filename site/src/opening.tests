@@ -1,9 +1,10 @@
 // Opening one of a trial's dishes, and going back.
 import test_tabs { BrowserTab, becomes_true, css, role, wait }
 import ./helpers {
-  color_at, colors_around, dots, dye_of, figure, grow, is_agar, is_wall, is_yeast, look, open_lab,
-  open_panels, open_with_trial, percents, pictures, point_at, through_microscope, use_by_keys,
-  wait_for_pictures,
+  chart_outline, chart_tops, color_at, colors_around, dots, dye_of, figure, has_notice,
+  has_only_notice, is_agar, is_wall, is_yeast, look, open_dish, open_lab, open_panels,
+  open_with_trial, percents, pictures, point_at, run_short_trial, take_newest_undo,
+  through_microscope, use_by_keys, wait_for_pictures,
 }
 import ./rules/strain { Dye }
 
@@ -11,15 +12,9 @@ with test_tabs
 
 const refusal = "A trial's dish can't be changed."
 
-fn open_dish(tab: BrowserTab, name: Str) {
-  tab.click(name)
-  wait(15ms)
-  expect tab.texts(css("#opened p")) == [name]
-}
-
 // All that the panel says of the dish that's on show.
 fn readings(tab: BrowserTab) -> List<Text> {
-  chart = tab.attribute(css(".chart polygon:nth-child(2)"), "points") else panic("it's drawn")
+  chart = chart_outline(tab, :gold)
   tab.texts(css(".figures, .legend, #founders, #families, #pace, .touched, .story")) + [chart]
 }
 
@@ -44,16 +39,15 @@ test "a control opens while the trial runs, and the student's own dish waits as 
   expect percents(tab) == Dye.all.map(dye => dots(tab, dye.name, "controls")[0])
 
   // The chart has three counts an hour, and squeezes this long run into its whole width.
-  outline = tab.attribute(css(".chart polygon:first-child"), "points") else panic("it's drawn")
-  corners = outline.split(' ').list()
-  expect corners[0] == "0.0,0.0" and corners[corners.size / 2 - 1] == "100.0,0.0"
-  expect (corners.size / 2 - 1) / 3 == figure(tab, "#hour") > 55
+  tops = chart_tops(tab, :coral)
+  expect tops.first() == (0.0, 0.0) and tops.last() == (100.0, 0.0)
+  expect (tops.size - 1) / 3 == figure(tab, "#hour") > 55
 
   touch_two(tab)
   control = readings(tab)
   expect tab.has_text(css(".story"), "most recent common ancestor")
   use_by_keys(tab, "Wall", [(0.0, 5.0)])
-  expect tab.has_text(css(".toast"), refusal) and readings(tab) == control
+  expect has_notice(tab, refusal) and readings(tab) == control
 
   open_dish(tab, "Dish 1")
   expect percents(tab) == Dye.all.map(dye => dots(tab, dye.name, "dishes")[0])
@@ -87,7 +81,7 @@ test "a dish that's playing waits too, at its own zoom, and no tool builds on ei
   for tool in ["Yeast", "Wall", "Gate", "Food", "Wipe"] {
     for count in [1, 2] {
       use_by_keys(tab, tool, [(0.0, 0.0), (20.0, 0.0)][..count])
-      expect tab.count(css(".toast")) == 1 and tab.has_text(css(".toast"), refusal)
+      expect has_only_notice(tab, refusal)
       wait(6s)
     }
   }
@@ -124,7 +118,7 @@ test "whatever clears the trial goes back first, and Undo has the student's own 
     open_dish(tab, "Dish 1")
     tab.click(button)
     expect tab.count(css("#opened")) == 0 and figure(tab, "#cells") < 92_845
-    for key in ["f8", "enter"] { tab.press(key) }
+    take_newest_undo(tab)
     expect readings(tab) == own and tab.count(css(".run")) == 0
   }
 }
@@ -147,9 +141,8 @@ test "the keys open a picture, find it again in its tray, and go back" {
 test "an opened dish is drawn like its small picture, with its microscope and its surviving lines" {
   set_time_limit(12m)
   tab = open_lab(height: 840)
-  for button in ["Pause", "Narrow gates", "None", "Run a trial"] { tab.click(button) }
-  wait_for_pictures(tab, 2)
-  tab.click("Stop")
+  for button in ["Pause", "Narrow gates", "None"] { tab.click(button) }
+  run_short_trial(tab, finished: 2)
   small = css(".of-controls canvas")
   scale = tab.bounding_box(small).width / 320.0
   places = [(85.0, 0.0), (-85.0, 0.0), (0.0, 135.0), (-115.0, -70.0), (115.0, -70.0)]

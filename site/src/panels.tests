@@ -1,6 +1,8 @@
 // These tests read the page's words and figures, which need no GPU.
 import test_tabs { BrowserTab, becomes_true, css, role, wait }
-import ./helpers { build_pen, figure, open_panels, open_paused, percents, use_by_keys }
+import ./helpers {
+  build_pen, figure, open_empty_dish, open_panels, open_paused, percents, use_by_keys,
+}
 
 with test_tabs
 
@@ -34,8 +36,7 @@ test "an empty dish says so, and its clock waits" {
 
 test "the dish can be paused and sped up" {
   set_time_limit(5m)
-  tab = open_panels()
-  tab.click("Pause")
+  tab = open_paused()
   (hour, cells) = (figure(tab, "#hour"), figure(tab, "#cells"))
   wait(2s)
   expect figure(tab, "#cells") == cells
@@ -124,8 +125,8 @@ test "a full pen has shares, families and a rate, and its result is kept" {
 
 test "founders that were buried in a pillar have no winner among the earlier runs" {
   set_time_limit(5m)
-  tab = open_panels()
-  for button in ["Empty dish", "Pause", "Yeast"] { tab.click(button) }
+  tab = open_empty_dish()
+  tab.click("Yeast")
   tab.press_in(css("#dish"), "0")
   for key in ["space", "3", "space", "p"] { tab.press(key) }
   wait(3s)

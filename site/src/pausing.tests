@@ -1,7 +1,7 @@
 // The figures beside a paused dish are its true ones.
 import random
 import test_tabs { BrowserTab, becomes_true, css, wait }
-import ./helpers { build_pen, figure, founders, open_panels, use_by_keys, walk }
+import ./helpers { build_pen, chart_tops, figure, founders, open_panels, use_by_keys, walk }
 
 with test_tabs
 
@@ -55,9 +55,7 @@ test "a fresh count changes no figure, whenever and at whatever speed the dish w
 
 // The chart is 3,300 ticks wide, and gives each count's place to within two.
 fn last_tick_charted(tab: BrowserTab) -> F64 {
-  outline = tab.attribute(css(".chart polygon:first-child"), "points") else panic("it's drawn")
-  places = outline.split(' ').list().filter_map(corner => corner.cut(',').0.to_float())
-  33.0 * (places.max() else panic("there's a count"))
+  33.0 * (chart_tops(tab, :coral).map(((x, _)) => x).max() else panic("there's a count"))
 }
 
 test "a run ends on a third of an hour, as a trial's does, however often it's paused" {

@@ -1,8 +1,8 @@
 // Which notice a tool gets when it's refused, and when that's said.
 import test_tabs { css, wait }
 import ./helpers {
-  empty_the_pipette, figure, is_said_to_be_changed, notices, open_paused, use_by_keys,
-  wait_for_pictures,
+  empty_the_pipette, figure, is_said_to_be_changed, notices, open_dish, open_paused,
+  run_short_trial, use_by_keys,
 }
 
 with test_tabs
@@ -18,10 +18,8 @@ test "an empty pipette is named before a lack of room, and a trial's dish before
   use_by_keys(tab, "Yeast", [(0.0, 0.0)])
   expect notices(tab) == [empty_pipette]
 
-  tab.click("Run a trial")
-  wait_for_pictures(tab, 2)
-  for button in ["Stop", "Dish 1"] { tab.click(button) }
-  wait(15ms)
+  run_short_trial(tab, finished: 2)
+  open_dish(tab, "Dish 1")
   use_by_keys(tab, "Yeast", [(0.0, 0.0)])
   expect notices(tab) == [in_trial_dish, empty_pipette]
 }

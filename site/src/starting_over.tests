@@ -1,8 +1,9 @@
 // Trying a hand-built dish with another mix.
 import test_tabs { BrowserTab, css, role, wait }
 import ./helpers {
-  color_at, empty_the_pipette, figure, founders, has_notice, is_wall, look, notices, open_lab,
-  open_panels, open_paused, percents, touch, use_by_keys,
+  color_at, empty_the_pipette, figure, founders, has_notice, is_wall, look, notices,
+  open_empty_dish, open_lab, open_panels, open_paused, percents, take_newest_undo, touch,
+  use_by_keys,
 }
 
 with test_tabs
@@ -45,9 +46,9 @@ test "a hand-built dish takes the mix, or only its rates once the dabs differ" {
     tab.click("Run again")
   }
 
-  // Both offers of Undo are still showing, and F8 goes to the newer.
+  // Both offers of Undo are still showing.
   expect tab.count(role(:button, "Undo")) == 2
-  for key in ["f8", "enter"] { tab.press(key) }
+  take_newest_undo(tab)
   expect figure(tab, "#cells") == cells
   for _ in 0..2 {
     expect strains_at(tab, -60, 60)
@@ -58,8 +59,8 @@ test "a hand-built dish takes the mix, or only its rates once the dabs differ" {
 
 test "10 parts of Gold alone aren't the same parts as 20" {
   set_time_limit(5m)
-  tab = open_paused()
-  for button in ["Empty dish", "Only Gold"] { tab.click(button) }
+  tab = open_empty_dish()
+  tab.click("Only Gold")
   for (parts, x) in [("10", -60.0), ("20", 60.0)] {
     tab.type("Gold parts", parts)
     use_by_keys(tab, "Yeast", [(x, 0.0)])
@@ -142,8 +143,7 @@ test "choosing the experiment that's showing clears everything, by a click or a 
 
 test "choosing the experiment that's showing pours it again, but a click between two tabs doesn't" {
   set_time_limit(5m)
-  tab = open_panels()
-  tab.click("Pause")
+  tab = open_paused()
   tab.fire_event(css("[role=tablist]"), "click")
   expect figure(tab, "#hour") == 18
   tab.click("Pure luck")

@@ -1,7 +1,8 @@
 // Running a trial, and reading it.
 import test_tabs { BrowserTab, css, role, wait }
 import ./helpers {
-  dots, dye_of, figure, finish_trial, open_panels, pictures, use_by_keys, wait_for_pictures,
+  dab_only, dots, dye_of, empty_the_pipette, figure, finish_trial, has_notice, open_empty_dish,
+  open_panels, pictures, use_by_keys, wait_for_pictures,
 }
 import ./rules/strain { Dye }
 
@@ -18,17 +19,6 @@ fn has_means_near(tab: BrowserTab, dye: Str, expected: [Int], within: Int = 2) -
   means.size == 2 and [0, 1].all(tray => (means[tray] - expected[tray]).abs() <= within)
 }
 
-fn dab(tab: BrowserTab, dye: Str, x: F64) {
-  tab.click("Only {dye}")
-  use_by_keys(tab, "Yeast", [(x, 0.0)])
-}
-
-fn open_empty_dish() -> BrowserTab {
-  tab = open_panels()
-  for button in ["Empty dish", "Pause"] { tab.click(button) }
-  tab
-}
-
 fn run_whole_trial(tab: BrowserTab) {
   tab.click("Run a trial")
   finish_trial(tab)
@@ -38,15 +28,14 @@ test "a trial is refused if no drop has yeast" {
   set_time_limit(5m)
   tab = open_panels()
   if each(false, true) {
-    tab.click("Only Sky")
-    tab.type("Sky parts", "0")
+    empty_the_pipette(tab)
     tab.click("Start over with this mix")
   } else {
     tab.click("Empty dish")
   }
 
   tab.click("Run a trial")
-  expect tab.has_text(css(".toast"), "A trial needs yeast.") and tab.count(css("#trial")) == 0
+  expect has_notice(tab, "A trial needs yeast.") and tab.count(css("#trial")) == 0
 }
 
 test "the trays fill by turns, even while the dish is paused, and Stop keeps what's finished" {
@@ -122,8 +111,8 @@ test "Gold's slight advantage is listed, plotted on one scale and judged, on any
 test "a trial lists the colors that were dabbed, at the rates that they had" {
   set_time_limit(12m)
   tab = open_empty_dish()
-  dab(tab, "Coral", -60)
-  dab(tab, "Gold", 60)
+  dab_only(tab, "Coral", -60)
+  dab_only(tab, "Gold", 60)
   use_by_keys(tab, "Food", [(-60.0, -140.0), (-60.0, 140.0)])
   tab.type("Gold growth rate", "130")
   run_whole_trial(tab)
@@ -132,7 +121,7 @@ test "a trial lists the colors that were dabbed, at the rates that they had" {
   expect entries(tab, "gold", "leads") == ["Dishes 0 of 20", "Controls 0 of 20"]
   expect has_means_near(tab, "coral", [57, 57])
 
-  dab(tab, "Gold", 100)
+  dab_only(tab, "Gold", 100)
   tab.click("Run a trial")
   expect tab.texts(css(".gold.color")) == ["Gold rates 100%, 130%"]
   expect entries(tab, "gold", "mean") == ["Dishes –", "Controls –"]
@@ -141,8 +130,8 @@ test "a trial lists the colors that were dabbed, at the rates that they had" {
 test "after starting over with a faster Gold, it does better and Coral does worse" {
   set_time_limit(12m)
   tab = open_empty_dish()
-  dab(tab, "Coral", -60)
-  dab(tab, "Gold", 60)
+  dab_only(tab, "Coral", -60)
+  dab_only(tab, "Gold", 60)
   tab.type("Gold growth rate", "130")
   tab.click("Start over with this mix")
   run_whole_trial(tab)
@@ -157,7 +146,7 @@ test "colors in pens of their own lead no dish, and score 200" {
   tab.type("Gold growth rate", "130")
   for (dye, x) in [("Gold", -70.0), ("Coral", 70.0)] {
     use_by_keys(tab, "Wall", [(x - 30.0, -30.0), (x + 30.0, 30.0), (x - 30.0, -30.0)])
-    dab(tab, dye, x)
+    dab_only(tab, dye, x)
   }
 
   run_whole_trial(tab)

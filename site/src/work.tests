@@ -1,10 +1,11 @@
 // What a person has made is never lost without a way back.
 import test_tabs { BrowserTab, css, role, wait }
-import ./helpers { figure, open_panels }
+import ./helpers { chart_outline, figure, has_notice, notices, open_panels }
 
 with test_tabs
 
-fn dab(tab: BrowserTab, tool: Str) {
+// Moves the crosshair one step to the right, and taps there.
+fn tap_further_right(tab: BrowserTab, tool: Str) {
   tab.click(tool)
   tab.press_in(css("#dish"), "right")
   tab.press("space")
@@ -14,7 +15,7 @@ test "a dish that was built by hand can be brought back after starting over" {
   set_time_limit(5m)
   tab = open_panels()
   tab.click("Empty dish")
-  dab(tab, "Yeast")
+  tap_further_right(tab, "Yeast")
   wait(3s)
   tab.click("Pause")
   cells = figure(tab, "#cells")
@@ -31,7 +32,7 @@ test "the browser asks before a reload, once there's something to lose" {
   tab.reload()
   expect tab.browser_messages().is_empty()
   tab.click("Empty dish")
-  dab(tab, "Wall")
+  tap_further_right(tab, "Wall")
   tab.reload()
   expect tab.browser_messages() == ["Leave site?"]
 }
@@ -73,8 +74,8 @@ test "no button or key loses a mark or a result, unless Undo brings it back" {
   made = each(Made.yeast, Made.food, Made.result)
   tab.click(if made is :result { "Obstacles" } else { "Empty dish" })
   match made {
-    :yeast => dab(tab, "Yeast")
-    :food => dab(tab, "Food")
+    :yeast => tap_further_right(tab, "Yeast")
+    :food => tap_further_right(tab, "Food")
     :result => {
       wait(2s)
       tab.click("Run again")
@@ -118,20 +119,20 @@ test "Undo brings back the chart and the layout, and can itself be undone" {
   set_time_limit(5m)
   tab = open_panels()
   tab.click("Empty dish")
-  dab(tab, "Yeast")
+  tap_further_right(tab, "Yeast")
   wait(2s)
   tab.click("Pause")
-  chart = tab.attribute(css(".chart polygon:first-child"), "points")
+  chart = chart_outline(tab, :coral)
   tab.click("Obstacles")
-  dab(tab, "Food")
+  tap_further_right(tab, "Food")
   with_food = signs_of_work(tab)
 
   tab.click("Undo")
-  expect tab.attribute(css(".chart polygon:first-child"), "points") == chart
+  expect chart_outline(tab, :coral) == chart
   tab.click("Run again")
   expect 80 < figure(tab, "#cells") < 160 and tab.count(css(".run")) == 1
 
-  expect tab.has_text(css(".toast"), "“Obstacles”")
+  expect has_notice(tab, "“Obstacles”")
   tab.click("Undo")
   expect signs_of_work(tab) == with_food
 }
@@ -143,7 +144,7 @@ test "looking through the experiments offers no Undo, and nor does trying a new 
     tab.click(button)
   }
 
-  expect tab.count(css(".toast")) == 0
+  expect notices(tab).is_empty()
 }
 
 test "the offer of Undo leaves the zoom buttons clear" {

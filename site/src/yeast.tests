@@ -1,17 +1,12 @@
 // What the yeast tool puts in the dish.
 import test_tabs { BrowserTab, css }
-import ./helpers { figure, open_panels, percents }
+import ./helpers { empty_the_pipette, figure, has_only_notice, open_empty_dish, percents }
 
 with test_tabs
 
-fn open_empty_dish() -> BrowserTab {
-  tab = open_panels()
-  for button in ["Empty dish", "Pause", "Yeast"] { tab.click(button) }
-  tab
-}
-
-// Drags 40 cell widths, in steps of 5 that are halved by each zoom.
+// Drags Yeast 40 cell widths, in steps of 5 that are halved by each zoom.
 fn streak(tab: BrowserTab, zooms: Int = 0) {
+  tab.click("Yeast")
   tab.press_in(css("#dish"), "0")
   for _ in 0..zooms { tab.press("+") }
   tab.key_down("space")
@@ -32,10 +27,9 @@ test "a streak is as dense as a dab at any speed, and in the next run too" {
 test "a streak from an empty pipette is explained once, as a tap is" {
   set_time_limit(5m)
   tab = open_empty_dish()
-  tab.click("Only Sky")
-  tab.type("Sky parts", "0")
+  empty_the_pipette(tab)
   streak(tab)
-  expect tab.count(css(".toast")) == 1 and tab.has_text(css(".toast"), "The pipette is empty.")
+  expect has_only_notice(tab, "The pipette is empty.")
 }
 
 test "a dab and a streak have the mix that was in the pipette, in later runs too" {

@@ -1,5 +1,5 @@
-// The three ways to replace the student's work: choosing an experiment, starting over and Undo. Each
-// offers an Undo of its own if it would lose anything.
+// The three ways to replace the student's work: choosing an experiment, starting over and Undo.
+// Each offers an Undo of its own if it would lose anything.
 import router
 import widgets/toasts
 import ../lab/census { Census }
