@@ -5,8 +5,7 @@ import ./culture { Culture }
 import ./samples
 
 fn run(experiment: Experiment, seed: Int, hours: Int) -> Culture {
-  var grown = samples.seeded(seed)
-  for mark in experiment.layout(experiment.mix()) { mark.apply(edit grown) }
+  var grown = samples.poured(experiment, [], seed: seed)
   grown.grow_for(hours, mutating: experiment.mutagen())
   grown
 }

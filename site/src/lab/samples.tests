@@ -1,4 +1,4 @@
-// Dishes that several tests share.
+// Dishes and steps that several tests share.
 import math { tau }
 import random { Rng }
 import shading { Vec2, direction, vec2 }
@@ -12,6 +12,7 @@ import ./experiments { Experiment }
 import ./marks { Mark }
 import ./protocol { Protocol }
 import ./strokes { Stroke, wall_radius }
+import ./tools { Tool }
 
 // A test has to pass with any luck, so slow/other-luck.sh tries other numbers here.
 const first_seed = 0
@@ -67,6 +68,21 @@ pub fn grown_out(experiment: Experiment, added: [Mark], seed: Int = 0) -> Cultur
   var run = poured(experiment, added, seed: seed)
   while Census.of(run.dish).is_growing { run.grow_for(10, mutating: experiment.mutagen()) }
   run
+}
+
+// Taps or drags the Gate tool. It fails if a wall is in the way.
+pub fn use_gate(edit run: Culture, from: Vec2, to: Vec2) {
+  mark = Tool.gate.mark(from, to, run.dish, Mix.even()) else panic("the tool leaves a mark")
+  mark.apply(edit run)
+}
+
+pub fn walls_of(run: Culture) -> Set<Int> {
+  var walls = Set<Int>()
+  for site, here in run.dish.ground {
+    if here is :wall { walls.add(site) }
+  }
+
+  walls
 }
 
 // A founder in the center has a line that runs east and forks at cell 3. One cell is born an hour.
