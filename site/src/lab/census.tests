@@ -201,9 +201,11 @@ test "no experiment comes with a pen" {
 }
 
 test "founders that a wall shuts in don't count toward the edge or its families" {
-  plate = samples.poured(:luck, [samples.wall(vec2(-40, 0), vec2(40, 0))]).dish
+  // Luck decides whether the wall shuts in any of the drop's, so one stands alone in its way.
+  loner = Mark.lone_cell(lattice.center + 35, Mix.even())
+  plate = samples.poured(:luck, [loner, samples.wall(vec2(-40, 0), vec2(40, 0))]).dish
   cells = plate.tree.cells
-  expect not pens.among(plate, List.filled_by(cells.size, id => id)).is_empty()
+  expect pens.among(plate, [cells.size - 1]) == [cells.size - 1]
   facing_agar =
     cells.count(cell => lattice.neighbors(cell.site).any(site => plate.ground[site] is :open))
   expect (Census.of(plate).edge.total(), Census.of(plate).families) == (facing_agar, facing_agar)
