@@ -19,7 +19,7 @@ pub table Refusal | notice: Str {
 pub type Answer = build(List<Mark>) | refuse(Refusal) | nothing
 
 // The tool that's in hand, and all that its answers depend on apart from the dish.
-pub data Builder { tool: Tool, pipette: Mix, is_in_trial_dish: Bool = false }
+pub data Builder { tool: Tool, pipette: Mix, is_trial_dish_open: Bool = false }
 
 // A gate is straight, so it's only built once both of its ends are known. Any other tool follows
 // the pointer.
@@ -62,7 +62,7 @@ pub fn Builder.let_go(self, ended: Drag, at: Vec2, plate: Dish) -> Answer {
 
 // Why the tool can't be used anywhere just now.
 fn Builder.hindrance(self) -> Refusal? {
-  if @is_in_trial_dish and @tool is not :trace { return :in_trial_dish }
+  if @is_trial_dish_open and @tool is not :trace { return :in_trial_dish }
   if @tool is :yeast and @pipette.total() == 0 { :empty_pipette } else { none }
 }
 
@@ -94,7 +94,7 @@ fn Trail.add(edit self, piece: [Mark], has_room: Bool) -> Answer {
 
 // What the tool would cover if it were used here now.
 pub fn Builder.preview(self, going: Drag?, at: Vec2, plate: Dish) -> List<Stroke> {
-  if @tool is :trace or @is_in_trial_dish { return [] }
+  if @tool is :trace or @is_trial_dish_open { return [] }
   match going {
     none => if @tool is :gate { tools.gate_preview(at, at, plate) } else { [@tool.stroke(at, at)] }
     some(:straight(start)) => tools.gate_preview(start, at, plate)

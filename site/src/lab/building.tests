@@ -44,7 +44,7 @@ test "a tap is refused where it would do nothing" {
 test "the first refusal that holds is the one that's given" {
   plate = crowded_dish()
   expect out_of_yeast.tap(Vec2.zero(), plate) == :refuse(:empty_pipette)
-  expect Builder { ..out_of_yeast, is_in_trial_dish: true }.tap(Vec2.zero(), plate)
+  expect Builder { ..out_of_yeast, is_trial_dish_open: true }.tap(Vec2.zero(), plate)
     == :refuse(:in_trial_dish)
 }
 
@@ -65,6 +65,6 @@ test "a gate is built or refused when it's let go" {
 test "a drag in a trial's dish is refused once, as it sets off, unless it's of Trace" {
   tool = each(Tool.all)
   first: Answer = if tool is :trace { :nothing } else { :refuse(:in_trial_dish) }
-  expect answers_to_drag(Builder { ..holding(tool), is_in_trial_dish: true }, [0, -5, -60])
+  expect answers_to_drag(Builder { ..holding(tool), is_trial_dish_open: true }, [0, -5, -60])
     == [first, :nothing, :nothing]
 }

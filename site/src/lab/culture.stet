@@ -45,7 +45,8 @@ pub fn Culture.set_walls(edit self, sites: [Site], is_wall: Bool) {
   @edits += 1
 }
 
-// A drop. The founders that land are shared out by the pipette's parts, and scattered at random.
+// A drop, such as the dab that a tap leaves. The founders that land are shared out by the pipette's
+// parts, and scattered at random.
 pub fn Culture.inoculate(edit self, sites: [Site], pipette: Mix, density: F64) {
   spec first = old @dish.tree.cells.size
 
@@ -90,27 +91,27 @@ pub fn Culture.inoculate(edit self, sites: [Site], pipette: Mix, density: F64) {
 // A slow drag lands a few founders at a time, and rounding those would leave out a rare color. So
 // each founder of a streak is drawn from the mix by itself.
 pub fn Culture.streak(edit self, sites: [Site], pipette: Mix, density: F64) {
-  claim never uses Dish.add_founder except [Culture.dab]
+  claim never uses Dish.add_founder except [Culture.draw_founder]
 
-  // Each site where a founder landed is dabbed once, from this pipette.
+  // Each site where a founder landed has one draw, from this pipette.
   claim Culture.land.calls.size == Int(pipette.total() > 0)
   claim before Culture.land(_, offered, chance) { offered == sites and identical(chance, density) }
-  claim before Culture.dab(_, site, used) {
+  claim before Culture.draw_founder(_, site, used) {
     last Culture.land returned landed
-      and landed.get(Culture.dab.calls.size) == site
+      and landed.get(Culture.draw_founder.calls.size) == site
       and used == pipette
   }
 
-  claim every Culture.land returned landed { Culture.dab.calls.size == landed.size }
+  claim every Culture.land returned landed { Culture.draw_founder.calls.size == landed.size }
 
   claim if pipette.is_level() and is_level(old @dish.tree.cells) { is_level(@dish.tree.cells) }
 
   if pipette.total() == 0 { return }
   landed = @land(sites, density)
   for k, site in landed {
-    invariant Culture.dab.calls.size == k
+    invariant Culture.draw_founder.calls.size == k
 
-    @dab(site, pipette)
+    @draw_founder(site, pipette)
   }
 
   @edits += 1
@@ -150,8 +151,9 @@ fn Culture.land(edit self, sites: [Site], density: F64) -> List<Site> {
   landed.into_list()
 }
 
-// One of all the pipette's numbers is drawn, and whichever portion owns it gets the site.
-fn Culture.dab(edit self, site: Site, pipette: Mix) {
+// One founder of a streak. One of all the pipette's numbers is drawn, and whichever portion owns it
+// gets the site.
+fn Culture.draw_founder(edit self, site: Site, pipette: Mix) {
   claim Rng.below.calls.size == 1
   claim every Rng.below(_, count) returned number {
     count == pipette.total()
@@ -236,10 +238,6 @@ pub fn Culture.tick(edit self, mutating: Mutagen) {
     mutation = mutating.draw(edit @luck)
     @dish.bud(ticket, mutation: mutation)
   }
-}
-
-pub fn Culture.grow_for(edit self, hours: Int, mutating: Mutagen = Mutagen {}) {
-  for _ in 0..hours * ticks_per_hour { @tick(mutating) }
 }
 
 // The ticket is that of one number, which is drawn from all of them and is never drawn again.

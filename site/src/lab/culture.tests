@@ -3,7 +3,7 @@ import ../rules/mix { Portion }
 import ../rules/strain { Dye, Mutation, Rate, Strain }
 import ./mutagen { Frequency }
 import ./plane
-import ./samples
+import ./samples { grow_for }
 
 fn grown(
   seed: Int,
@@ -15,7 +15,7 @@ fn grown(
   var culture = samples.seeded(seed)
   culture.feed(plane.sites_around(Vec2.zero(), F32(10 + hours * 8)), food)
   culture.inoculate(plane.sites_around(Vec2.zero(), 6), pipette, 1.0)
-  culture.grow_for(hours, mutating: mutating)
+  grow_for(edit culture, hours, mutating: mutating)
   culture
 }
 
@@ -46,7 +46,7 @@ fn births_among(seed: Int, kinds: [Strain; 2]) -> List<(Site, Size?, Size)> {
   var culture = samples.seeded(seed)
   culture.feed(plane.sites_around(Vec2.zero(), 50), agar.plain)
   for k, site in plane.sites_around(Vec2.zero(), 6) { culture.dish.add_founder(site, kinds[k % 2]) }
-  culture.grow_for(5, mutating: Mutagen { frequency: :common })
+  grow_for(edit culture, 5, mutating: Mutagen { frequency: :common })
   culture.dish.tree.cells.map(cell => (cell.site, cell.parent, cell.born))
 }
 
@@ -170,7 +170,7 @@ test "an empty pipette adds no cells" {
 fn changes_under(mutating: Mutagen, seed: Int = 2) -> List<(Strain, Strain)> {
   var culture = grown(seed, Mix.even(), 0)
   culture.feed(plane.sites_around(Vec2.zero(), 74), agar.rich)
-  culture.grow_for(20, mutating: mutating)
+  grow_for(edit culture, 20, mutating: mutating)
   cells = culture.dish.tree.cells
   cells
     .filter_map(cell => cell.parent.map(id => (cells[id].strain, cell.strain)))

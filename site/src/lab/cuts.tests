@@ -6,7 +6,7 @@ import ../rules/pens
 import ./census { Census }
 import ./culture { Culture }
 import ./marks { Mark }
-import ./samples { between, somewhere, use_gate, walls_of }
+import ./samples { between, grow_for, somewhere, use_gate, walls_of }
 import ./tools { Tool }
 
 test "a tap cuts through a wall that points at the center, and through a pillar" {
@@ -20,7 +20,7 @@ test "a tap cuts through a wall that points at the center, and through a pillar"
   expect walls_of(run).count(site => not before.has(site)) == 0
 
   Mark.drop(Stroke.dot(vec2(-40, -100), 8), Mix.even()).apply(edit run)
-  while Census.of(run.dish).is_growing { run.grow_for(10) }
+  while Census.of(run.dish).is_growing { grow_for(edit run, 10) }
   expect not run.dish.ground.has(:open)
 }
 
@@ -128,7 +128,7 @@ test "a gate in a full pen leaves only the gap's cells at the edge, and they gro
   expect gap.size >= 14 and gap.all(place => (place.y - 50).abs() < 2)
   edge = census.edge_of(run.dish).map(id => plane.position(run.dish.tree.cells[id].site))
   expect 3 <= edge.size <= 6 and edge.all(place => (place - vec2(77, 50)).length() < 3)
-  run.grow_for(10)
+  grow_for(edit run, 10)
   expect run.dish.tree.cells.any(cell => plane.position(cell.site).x > 90)
 }
 

@@ -9,7 +9,7 @@ import ./experiments { Experiment }
 import ./marks { Mark }
 import ./plane
 import ./remix
-import ./samples { dab, in_parts, only, poured, protocol_of }
+import ./samples { dab, grow_for, in_parts, only, poured, protocol_of }
 import ./strokes { Stroke }
 import ./tools { Tool }
 import ./trial { Trial }
@@ -81,7 +81,7 @@ test "a dab that overlaps a colony or the glass is measured by what it adds" (
 ) {
   if parts.sum() == 0 { return }
   var run = poured(:luck, [], seed: seed)
-  run.grow_for(2)
+  grow_for(edit run, 2)
   before = founders(run)
   dab(if is_at_rim { 163 } else { 32 }, in_parts(parts)).apply(edit run)
   added = List.filled_by(5, place => founders(run)[place] - before[place])

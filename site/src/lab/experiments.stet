@@ -75,17 +75,19 @@ pub fn Experiment.layout(self, pipette: Mix) -> List<Mark> {
   claim every mark in result { mark.has_no_yeast_but(pipette) }
   claim every mark in result { mark is not :streak(_, _, _) }  // So all its yeast is measured out.
 
-  poured = Mark.wipe(Stroke.dot(Vec2.zero(), plane.dish_radius + 1))
+  // A new dish has no food at all, and a wipe leaves plain agar, so this is what fills it.
+  plain_agar = Mark.wipe(Stroke.dot(Vec2.zero(), plane.dish_radius + 1))
   drop = Mark.drop(Stroke.dot(Vec2.zero(), 28), pipette)
   match self {
-    :luck | :advantage => [poured, drop]
-    :gates =>
-      [poured, drop] + gated_ring(58, gates: 6, turn: 0) + gated_ring(108, gates: 3, turn: tau / 4)
-    :obstacles => [poured, drop] + pillars()
-    :feast => [poured, drop] + spiral_roads()
-    :lane => [poured] + lane(pipette)
-    :mutants => [poured, :lone_cell(lattice.center, pipette)]
-    :empty => [poured]
+    :luck | :advantage => [plain_agar, drop]
+    :gates => [plain_agar, drop]
+      + gated_ring(58, gates: 6, turn: 0)
+      + gated_ring(108, gates: 3, turn: tau / 4)
+    :obstacles => [plain_agar, drop] + pillars()
+    :feast => [plain_agar, drop] + spiral_roads()
+    :lane => [plain_agar] + lane(pipette)
+    :mutants => [plain_agar, :lone_cell(lattice.center, pipette)]
+    :empty => [plain_agar]
   }
 }
 
@@ -108,12 +110,12 @@ fn gated_ring(radius: F32, gates: Int = 1, turn: F32 = 0) -> List<Mark> {
 // They're spread like a sunflower's seeds, so no two touch.
 fn pillars() -> List<Mark> {
   List.filled_by(22, k => {
-    at = direction(F32(k) * 2.39996) * (27.5 * sqrt(F32(k) + 4))
+    at = direction(F32(k) * plane.golden_angle) * (27.5 * sqrt(F32(k) + 4))
     Mark.wall(Stroke.dot(at, 7 + random(k) * 9))
   })
 }
 
-// A streak of yeast lies along the closed end of a lane, whose sides run to the rim.
+// A long drop of yeast lies along the closed end of a lane, whose sides run to the rim.
 fn lane(pipette: Mix) -> List<Mark> {
   (left, right) = (vec2(-88, 118), vec2(88, 118))
   [

@@ -2,11 +2,11 @@
 import ../rules/strain { Dye }
 import ./census
 import ./culture { Culture }
-import ./samples
+import ./samples { grow_for }
 
 fn run(experiment: Experiment, seed: Int, hours: Int) -> Culture {
   var grown = samples.poured(experiment, [], seed: seed)
-  grown.grow_for(hours, mutating: experiment.mutagen())
+  grow_for(edit grown, hours, mutating: experiment.mutagen())
   grown
 }
 
@@ -77,7 +77,7 @@ test "gold pulls ahead of the other colors, and keeps widening" {
   for seed in 0..60 {
     var grown = run(:advantage, seed, 0)
     for edit share in shares {
-      grown.grow_for(9)
+      grow_for(edit grown, 9)
       share += census.Census.of(grown.dish).edge.percent(:gold) / 60.0
     }
 
@@ -114,7 +114,7 @@ test "in a lane, families are still being squeezed out in the second half of the
   for seed in 0..30 {
     var grown = run(:lane, seed, 42)
     midway += census.Census.of(grown.dish).families
-    grown.grow_for(42)
+    grow_for(edit grown, 42)
     late += census.Census.of(grown.dish).families
   }
 
@@ -255,7 +255,7 @@ test "from one cell, most mutants are buried at once, and faster ones are likeli
 test "no cell strays more than 30° from its color, though each mutation turns it 14° to 26°" {
   set_time_limit(3m)
   var grown = run(each(Experiment.mutants, Experiment.luck), 0, 0)
-  grown.grow_for(75, mutating: Mutagen { frequency: :common })
+  grow_for(edit grown, 75, mutating: Mutagen { frequency: :common })
   cells = grown.dish.tree.cells
   expect cells.size == 92_845 and cells.any(cell => cell.strain.mutations >= 3)
   expect cells.map(cell => cell.strain.shade.hue.abs()).max() is some(0..=30)

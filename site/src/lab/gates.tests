@@ -3,7 +3,7 @@ import random
 import shading { direction }
 import ../rules/mix { Mix }
 import ./marks { Mark }
-import ./samples { somewhere, use_gate, walls_of }
+import ./samples { grow_for, somewhere, use_gate, walls_of }
 import ./tools { Tool, WallInTheWay }
 
 test "yeast gets through a tapped gate, whichever way it faces" {
@@ -15,7 +15,7 @@ test "yeast gets through a tapped gate, whichever way it faces" {
     mark.apply(edit run)
   }
 
-  run.grow_for(15)
+  grow_for(edit run, 15)
   places = run.dish.tree.cells.map(cell => plane.position(cell.site))
   expect places.any(place => place.dot(outward) > 60)
 

@@ -1,6 +1,6 @@
 import shading { vec2 }
 import ./plane
-import ./samples
+import ./samples { grow_for }
 import ./strokes { wall_radius }
 
 // A wall from rim to rim, down the middle of the dish.
@@ -12,7 +12,7 @@ fn grown_from_the_left(layout: [Mark]) -> Culture {
   Mark.drop(Stroke { from: vec2(-14, -40), to: vec2(-14, 40), radius: 4 }, Mix.even())
     .apply(edit run)
   for mark in layout { mark.apply(edit run) }
-  run.grow_for(12)
+  grow_for(edit run, 12)
   run
 }
 

@@ -7,6 +7,9 @@ pub const row_height: F32 = 0.8660254
 pub const dish_radius = F32(lattice.radius)
 const middle = F32(lattice.width / 2)
 
+// Turning by this much each time spreads points evenly over a disk.
+pub const golden_angle: F32 = 2.39996
+
 // A point on the grid is a column and a row, which needn't be whole.
 pub fn from_grid(grid: Vec2) -> Vec2 {
   vec2(grid.x - middle + (grid.y - middle) / 2, (grid.y - middle) * row_height)

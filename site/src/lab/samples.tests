@@ -10,6 +10,7 @@ import ./census { Census }
 import ./culture { Culture }
 import ./experiments { Experiment }
 import ./marks { Mark }
+import ./mutagen { Mutagen }
 import ./protocol { Protocol }
 import ./strokes { Stroke, wall_radius }
 import ./tools { Tool }
@@ -56,6 +57,10 @@ pub fn protocol_of(experiment: Experiment, added: [Mark] = []) -> Protocol {
   Protocol { layout: experiment.layout(experiment.mix()) + added, mutating: experiment.mutagen() }
 }
 
+pub fn grow_for(edit run: Culture, hours: Int, mutating: Mutagen = Mutagen {}) {
+  for _ in 0..hours * culture.ticks_per_hour { run.tick(mutating) }
+}
+
 // An experiment at hour 0, with a person's own marks added.
 pub fn poured(experiment: Experiment, added: [Mark], seed: Int = 0) -> Culture {
   var run = seeded(seed)
@@ -66,7 +71,7 @@ pub fn poured(experiment: Experiment, added: [Mark], seed: Int = 0) -> Culture {
 // The same, when its run has ended.
 pub fn grown_out(experiment: Experiment, added: [Mark], seed: Int = 0) -> Culture {
   var run = poured(experiment, added, seed: seed)
-  while Census.of(run.dish).is_growing { run.grow_for(10, mutating: experiment.mutagen()) }
+  while Census.of(run.dish).is_growing { grow_for(edit run, 10, mutating: experiment.mutagen()) }
   run
 }
 

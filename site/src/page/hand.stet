@@ -23,7 +23,11 @@ var pointers = gestures.Pointers()
 var is_steering = false
 var dragging: Drag? = none
 
-live builder = Builder { tool: @tool, pipette: pipette.contents, is_in_trial_dish: viewer.is_away }
+live builder = Builder {
+  tool: @tool,
+  pipette: pipette.contents,
+  is_trial_dish_open: viewer.is_trial_dish_open,
+}
 
 pub fn pick_up(chosen: Tool) {
   @tool = chosen

@@ -25,7 +25,7 @@ pub fn toggle_pause() {
 
 // One tick of the student's own dish, unless it's waiting or its run has ended.
 pub fn advance() {
-  if viewer.is_away or notebook.latest.stops_clock() { return }
+  if viewer.is_trial_dish_open or notebook.latest.stops_clock() { return }
   bench.tick()
   if census.is_regular_count(bench.current.dish.clock) { notebook.record(bench.current.dish) }
 }

@@ -10,7 +10,9 @@ import ./work
 
 // The lesson is beside a trial's dish too, while one is open.
 live may_be_false = bench.experiment.is_changed_in(bench.set_up)
-  or (viewer.is_away and trials.kept is some(kept) and bench.experiment.is_changed_in(kept.given))
+  or (viewer.is_trial_dish_open
+    and trials.kept is some(kept)
+    and bench.experiment.is_changed_in(kept.given))
 
 fn choose(experiment: Experiment) {
   work.choose(experiment)

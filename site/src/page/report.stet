@@ -13,13 +13,13 @@ fn run() {
 }
 
 fn show() {
-  trials.put_away(false)
+  trials.show_report()
   Window.focus(if viewer.chosen is some(turn) { "picture-{turn}" } else { "trial" })
   Window.scroll_to("trial")
 }
 
 fn put_away() {
-  trials.put_away(true)
+  trials.hide_report()
   Window.scroll_to("dish")
   Window.focus("show-trial")
 }
@@ -62,7 +62,7 @@ view Progress(shown: Trial) {
 pub view Report() {
   shown = trials.kept else return
 
-  if trials.is_put_away { return }
+  if trials.is_report_hidden { return }
 
   <section id="trial" tabindex="-1" aria-labelledby="trial-title">
     <header>

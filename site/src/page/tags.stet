@@ -14,7 +14,7 @@ pub type Way = above | right | below | left
 // A tag is pinned to the point (x, y), and goes the way that it `prefers` if there's room.
 pub data Tag { kind: Kind, text: Text, x: F64, y: F64, prefers: Way }
 
-pub data Picture { width: Int, height: Int }
+pub data PictureSize { width: Int, height: Int }
 
 const height = 18
 const gap = 10
@@ -24,7 +24,7 @@ const step = 4
 const farthest = 100
 
 // Each tag's box. Earlier tags get the first choice.
-pub fn lay_out(tags: [Tag], picture: Picture) -> List<Box> {
+pub fn lay_out(tags: [Tag], picture: PictureSize) -> List<Box> {
   claim result.size == tags.size
   claim every k, box in result { box.width == tags[k].kind.width and box.height == height }
   claim every later in 0..result.size {
@@ -60,7 +60,7 @@ fn nearest_room(tag: Tag, boxes: [Box], dots: [Box]) -> Box {
 }
 
 // There's none only in a picture that's too small for its tags.
-fn nearest_room_in(picture: Picture, tag: Tag, boxes: [Box], dots: [Box]) -> Box? {
+fn nearest_room_in(picture: PictureSize, tag: Tag, boxes: [Box], dots: [Box]) -> Box? {
   claim if result is some(box) {
     box.width == tag.kind.width and box.height == height and box.is_clear_of(boxes)
   }
@@ -98,13 +98,13 @@ fn Tag.box(self, way: Way, distance: Int) -> Box {
   Box { left, top, width: @kind.width, height }
 }
 
-fn Picture.shows(self, tag: Tag) -> Bool {
+fn PictureSize.shows(self, tag: Tag) -> Bool {
   (x, y) = tag.pixel()
   0 <= x <= @width and 0 <= y <= @height
 }
 
 // The picture's size is rounded, so this leaves a pixel to spare.
-fn Picture.holds(self, box: Box) -> Bool {
+fn PictureSize.holds(self, box: Box) -> Bool {
   0 < box.left < @width - box.width and 0 < box.top < @height - box.height
 }
 
@@ -119,6 +119,7 @@ fn are_apart(a: Box, b: Box) -> Bool {
 
 test "a tag goes the way that it prefers, or else another way" {
   tag = Tag { kind: :letter, text: "A", x: 100, y: 100, prefers: :above }
-  expect lay_out([tag, tag], Picture { width: 200, height: 200 }).map(box => (box.left, box.top))
+  expect lay_out([tag, tag], PictureSize { width: 200, height: 200 })
+      .map(box => (box.left, box.top))
     == [(90, 72), (110, 91)]
 }

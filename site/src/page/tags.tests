@@ -27,7 +27,7 @@ fn distance_from_cell(box: Box, tag: Tag) -> F64 {
 test "every tag whose cell is in the picture is wholly in it, and near its cell" (seed: u32) {
   var luck = random.new(seed)
   for _ in 0..200 {
-    picture = Picture { width: luck.between(200, 900), height: luck.between(150, 900) }
+    picture = PictureSize { width: luck.between(200, 900), height: luck.between(150, 900) }
     (x, y) = (place_along(edit luck, picture.width), place_along(edit luck, picture.height))
     tags = four_tags(edit luck, x, y)
     for k, box in lay_out(tags, picture) {
@@ -44,12 +44,13 @@ test "every tag whose cell is in the picture is wholly in it, and near its cell"
 test "a tag whose cell is out of view stays with its cell" {
   (x, y) = each((-1.0, 50.0), (301.0, 50.0), (50.0, -1.0), (50.0, 340.0), (-900.0, 4000.0))
   tag = Tag { kind: :letter, text: "A", x, y, prefers: :above }
-  box = lay_out([tag], Picture { width: 300, height: 300 })[0]
+  box = lay_out([tag], PictureSize { width: 300, height: 300 })[0]
   expect (F64(box.left), F64(box.top)) == (x - 10.0, y - 28.0)
 }
 
 test "tags still get places in a picture that's too small for them" {
   var luck = random.new(1)
   side = each(1, 20, 60)
-  expect lay_out(four_tags(edit luck, 0.5, 0.5), Picture { width: side, height: side }).size == 4
+  expect lay_out(four_tags(edit luck, 0.5, 0.5), PictureSize { width: side, height: side }).size
+    == 4
 }

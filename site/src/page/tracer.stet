@@ -4,7 +4,7 @@ import ../lab/ancestry { Trace }
 import ../lab/plane
 import ../rules/pedigree { Cell, CellId }
 import ./framing { Framing }
-import ./tags { Kind, Picture, Tag, Way }
+import ./tags { Kind, PictureSize, Tag, Way }
 import ./viewer
 import ./words
 
@@ -67,7 +67,7 @@ pub view Kinship() {
 
 pub view Tags(frame: Framing) {
   live shown = tags_of(@traced, frame, @progress == 1)
-  live boxes = tags.lay_out(@shown, Picture {
+  live boxes = tags.lay_out(@shown, PictureSize {
     width: frame.width.to_int_clamped(),
     height: frame.height.to_int_clamped(),
   })

@@ -16,7 +16,7 @@ pub view Pictures(shown: Trial, tray: Tray) {
       for place in 0..tray_size {
         turn = trial.turn_of(tray, place)
         if shown.outcomes.get(turn) is some(outcome) {
-          <li><Picture turn={turn} outcome={outcome} on.choose={viewer.open(shown, turn)}/></li>
+          <li><DishButton turn={turn} outcome={outcome} on.choose={viewer.open(shown, turn)}/></li>
         } else {
           <li class="to-come" aria-hidden="true"></li>
         }
@@ -25,7 +25,7 @@ pub view Pictures(shown: Trial, tray: Tray) {
   </section>
 }
 
-view Picture(turn: Turn, outcome: Frozen<Outcome>, on.choose) {
+view DishButton(turn: Turn, outcome: Frozen<Outcome>, on.choose) {
   <button
     id="picture-{turn}"
     class="plain"

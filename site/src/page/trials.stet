@@ -7,7 +7,7 @@ import ./grower
 import ./viewer
 
 pub var kept: Trial? = none
-pub var is_put_away = false
+pub var is_report_hidden = false
 pub live is_running = grow.running
 pub live is_offering_undo = offer_undo.running
 pub live is_outdated = @kept is some(shown) and shown.given != bench.set_up
@@ -33,14 +33,15 @@ pub fn start() -> Bool {
 }
 
 pub fn stop() { grow.stop() }
-pub fn put_away(is_away: Bool) { @is_put_away = is_away }
+pub fn hide_report() { @is_report_hidden = true }
+pub fn show_report() { @is_report_hidden = false }
 pub fn clear() { restore(none) }
 
 // One that was running comes back stopped.
 pub fn restore(take other: Trial?) {
   stop()
   viewer.go_back()
-  (@kept, @is_put_away) = (other, false)
+  (@kept, @is_report_hidden) = (other, false)
 }
 
 fn take_the_place(other: Trial) {

@@ -21,7 +21,8 @@ data Opened { turn: Turn, specimen: Frozen<Specimen>, left: Look }
 pub var chosen: Turn? = none
 var opened: Opened? = none
 
-pub live is_away = @chosen is not none
+// It counts as open from when it's chosen.
+pub live is_trial_dish_open = @chosen is not none
 
 // This changes whenever another dish comes on show.
 pub live showing = (bench.dish_number, @opened?.turn)

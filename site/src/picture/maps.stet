@@ -63,9 +63,6 @@ fn relief_at(cells: Colony, column: Int, row: Int, hour: F32) -> Rgba {
 
 const blur_samples = 16
 
-// Turning by this much each time spreads samples evenly over a disk.
-const golden_angle: F32 = 2.39996
-
 fn blur(map: Texture, blurred: Texture, radius: F32) {
   blurred.redraw(none, (edit pass) => {
     pass.fill_with_alpha(:replace, pixel => {
@@ -73,7 +70,7 @@ fn blur(map: Texture, blurred: Texture, radius: F32) {
       var sum = transparent
       for k in 0..blur_samples {
         reach = radius * sqrt((F32(k) + 0.5) / blur_samples)
-        sum += read(map, point + direction(F32(k) * golden_angle) * reach)
+        sum += read(map, point + direction(F32(k) * plane.golden_angle) * reach)
       }
 
       sum / blur_samples
