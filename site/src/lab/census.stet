@@ -14,11 +14,12 @@ pub fn is_regular_count(clock: Int) -> Bool { clock % ticks_per_count == 0 }
 // The number of cells of each dye, in the order of `Dye.all`.
 pub data Tally { counts: List<Int> = List.filled(Dye.all.size, 0) }
 
+pub fn Tally.count_of(self, dye: Dye) -> Int { @counts[Int(dye)] }
 pub fn Tally.total(self) -> Int { @counts.sum() }
 
-pub fn Tally.percent(self, dye: Dye) -> F64 {
-  100.0 * F64(@counts[Int(dye)]) / F64(max(@total(), 1))
-}
+fn Tally.add_one(edit self, dye: Dye) { @counts[Int(dye)] += 1 }
+
+pub fn Tally.percent(self, dye: Dye) -> F64 { 100.0 * F64(@count_of(dye)) / F64(max(@total(), 1)) }
 
 // `families` counts the founders that still have a descendant at the edge, and `mean_rate` is
 // that of the cells there.
@@ -43,7 +44,7 @@ pub fn Census.of(plate: Dish) -> Census {
   cells = plate.tree.cells
   at_edge = edge_of(plate)
   var edge = Tally {}
-  for id in at_edge { edge.counts[Int(cells[id].strain.dye)] += 1 }
+  for id in at_edge { edge.add_one(cells[id].strain.dye) }
 
   var families = 0
   for id, count in heirs_of(plate, at_edge) {
@@ -66,7 +67,7 @@ pub fn Census.of(plate: Dish) -> Census {
 fn founders_of(plate: Dish) -> Tally {
   var founders = Tally {}
   for cell in plate.tree.cells {
-    if cell.parent is none { founders.counts[Int(cell.strain.dye)] += 1 }
+    if cell.parent is none { founders.add_one(cell.strain.dye) }
   }
 
   founders
@@ -79,6 +80,9 @@ fn has_buds(plate: Dish) -> Bool {
 fn is_growing(plate: Dish) -> Bool {
   plate.frontier.any(site => plate.ground[site] is :open and plate.agar.food[site] > 0)
 }
+
+// A dish has none if it has no yeast, or if all of it is walled in.
+pub fn Census.has_edge(self) -> Bool { @edge.total() > 0 }
 
 // A run is over once nothing can grow, and the last bud has had an hour to swell.
 pub fn Census.is_over(self) -> Bool { not @is_growing and not @has_buds }

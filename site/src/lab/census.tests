@@ -168,9 +168,9 @@ test "a pen's wall counts for the cells inside it, and not for those outside" {
   ]
 
   plate = samples.grown_out(:empty, samples.square(vec2(-70, 0), 30) + dabs).dish
-  count = Census.of(plate).edge.counts
-  expect count[Int(Dye.gold)] == count_beside(plate, :gold, :wall) > 150
-  expect count[Int(Dye.coral)] == count_beside(plate, :coral, :glass) > 1000
+  edge = Census.of(plate).edge
+  expect edge.count_of(:gold) == count_beside(plate, :gold, :wall) > 150
+  expect edge.count_of(:coral) == count_beside(plate, :coral, :glass) > 1000
   expect count_beside(plate, :coral, :wall) > 200
 }
 

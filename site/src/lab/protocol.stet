@@ -39,7 +39,7 @@ pub fn Protocol.chart(self, seed: Int) -> List<Census> {
   loop {
     if census.is_regular_count(run.dish.clock) {
       counted = Census.of(run.dish)
-      if counted.edge.total() > 0 { history.push(counted) }
+      if counted.has_edge() { history.push(counted) }
       if counted.stops_clock() { return history }
     }
 

@@ -21,7 +21,11 @@ pub fn tray_of(turn: Turn) -> Tray {
 }
 
 pub fn turn_of(tray: Tray, place: Int) -> Turn { 2 * place + Int(tray) }
-pub fn name_of(turn: Turn) -> Text { "{tray_of(turn).one} {turn / 2 + 1}" }
+
+// A dish's number in its own tray, from 1.
+pub fn number_of(turn: Turn) -> Int { turn / 2 + 1 }
+
+pub fn name_of(turn: Turn) -> Text { "{tray_of(turn).one} {number_of(turn)}" }
 
 pub data Outcome { counted: Census, picture: List<u8> = [] }
 
@@ -74,7 +78,7 @@ pub fn Trial.counts(self, tray: Tray) -> List<Census> {
 
 // Each dish that has an edge counts once, however long that edge is.
 pub fn Trial.mean_rate(self, tray: Tray) -> F64? {
-  mean(@counts(tray).filter(counted => counted.edge.total() > 0).map(counted => counted.mean_rate))
+  mean(@counts(tray).filter(Census.has_edge).map(counted => counted.mean_rate))
 }
 
 fn mean(numbers: [F64]) -> F64? {
@@ -94,7 +98,7 @@ pub fn Trial.standing(self, tray: Tray, dye: Dye) -> Standing {
     mean: mean(percents),
     percents,
     leads: edges.count(edge => scores.leader(edge.counts) == Int(dye)),
-    losses: edges.count(edge => edge.counts[Int(dye)] == 0),
+    losses: edges.count(edge => edge.count_of(dye) == 0),
   }
 }
 
@@ -125,5 +129,5 @@ fn Trial.shares(self, tray: Tray, dye: Dye) -> List<Share> {
 }
 
 fn share_of(edge: Tally, dye: Dye) -> Share {
-  Share { cells: edge.counts[Int(dye)], out_of: max(edge.total(), 1) }
+  Share { cells: edge.count_of(dye), out_of: max(edge.total(), 1) }
 }

@@ -13,7 +13,7 @@ pub var earlier_runs: List<Census> = []
 pub fn record(plate: Dish) {
   @latest = Census.of(plate)
   if @history.last()?.clock == @latest.clock { _ = @history.pop() }
-  if @latest.edge.total() > 0 { @history.push(@latest) }
+  if @latest.has_edge() { @history.push(@latest) }
 }
 
 pub fn turn_page() {

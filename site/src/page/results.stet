@@ -38,8 +38,8 @@ pub view Shares() {
     </ul>
     <Founders founders={viewer.latest.founders}/>
     <p id="families">{words.survivors(viewer.latest)}</p>
-    if viewer.latest.edge.total() > 0 {
-      <p id="pace">"The edge's mean growth rate is {viewer.latest.mean_rate.to_fixed(0)}%."</p>
+    if viewer.latest.has_edge() {
+      <p id="pace">{words.mean_rate(viewer.latest.mean_rate)}</p>
     }
   </section>
 }
@@ -48,10 +48,10 @@ view Founders(founders: Tally) {
   if founders.total() == 0 { return }
   <p id="founders">
     "Founders:"
-    for place, dye in Dye.all.filter(dye => founders.counts[Int(dye)] > 0) key dye {
+    for place, dye in Dye.all.filter(dye => founders.count_of(dye) > 0) key dye {
       if place > 0 { "," }
       " "
-      <span>"{dye.label} {founders.counts[Int(dye)].with_commas()}"</span>
+      <span>"{dye.label} {founders.count_of(dye).with_commas()}"</span>
     }
   </p>
 }
@@ -69,7 +69,7 @@ pub view EarlierRuns() {
         data-tip={words.shares(outcome)}
       >
         <div>
-          if outcome.edge.total() == 0 { <small>"Walled in, with no edge left"</small> }
+          if not outcome.has_edge() { <small>"Walled in, with no edge left"</small> }
           for dye in Dye.all {
             <span
               style.width="{outcome.edge.percent(dye)}%"

@@ -40,8 +40,8 @@ view DishButton(turn: Turn, outcome: Frozen<Outcome>, on.choose) {
       aria-hidden="true"
       on.mount={paint(element, outcome.picture)}
     ></canvas>
-    if outcome.counted.edge.total() == 0 { <b>"Walled in"</b> }
-    <small>"{turn / 2 + 1}"</small>
+    if not outcome.counted.has_edge() { <b>"Walled in"</b> }
+    <small>"{trial.number_of(turn)}"</small>
   </button>
 }
 

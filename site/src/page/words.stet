@@ -57,6 +57,8 @@ pub fn shares(counted: Census) -> Text {
   Dye.all.map(dye => "{dye.label} {counted.edge.percent(dye).to_fixed(0)}%").join(", ")
 }
 
+pub fn mean_rate(rate: F64) -> Text { "The edge's mean growth rate is {rate.to_fixed(0)}%." }
+
 // ## Trials
 
 pub fn stage_of(shown: Trial, is_running: Bool) -> Str {
@@ -77,11 +79,11 @@ pub fn progress(shown: Trial, is_running: Bool) -> Text {
 pub fn pace_of(shown: Trial, tray: Tray) -> Text {
   if shown.counts(tray).is_empty() { return "None has finished." }
   rate = shown.mean_rate(tray) else return "No mean growth rate, since none has an edge."
-  "The edge's mean growth rate is {rate.to_fixed(0)}%."
+  mean_rate(rate)
 }
 
 pub fn label_of(turn: Turn, counted: Census) -> Text {
-  "{trial.name_of(turn)}{if counted.edge.total() == 0 { ": Walled in" } else { "" }}"
+  "{trial.name_of(turn)}{if counted.has_edge() { "" } else { ": Walled in" }}"
 }
 
 pub fn rates(used: [Rate]) -> Text {
