@@ -17,8 +17,6 @@ pub data Tally { counts: List<Int> = List.filled(Dye.all.size, 0) }
 pub fn Tally.count_of(self, dye: Dye) -> Int { @counts[Int(dye)] }
 pub fn Tally.total(self) -> Int { @counts.sum() }
 
-fn Tally.add_one(edit self, dye: Dye) { @counts[Int(dye)] += 1 }
-
 pub fn Tally.percent(self, dye: Dye) -> F64 { 100.0 * F64(@count_of(dye)) / F64(max(@total(), 1)) }
 
 // `families` counts the founders that still have a descendant at the edge, and `mean_rate` is
@@ -44,7 +42,7 @@ pub fn Census.of(plate: Dish) -> Census {
   cells = plate.tree.cells
   at_edge = edge_of(plate)
   var edge = Tally {}
-  for id in at_edge { edge.add_one(cells[id].strain.dye) }
+  for id in at_edge { edge.counts[Int(cells[id].strain.dye)] += 1 }
 
   var families = 0
   for id, count in heirs_of(plate, at_edge) {
@@ -67,7 +65,7 @@ pub fn Census.of(plate: Dish) -> Census {
 fn founders_of(plate: Dish) -> Tally {
   var founders = Tally {}
   for cell in plate.tree.cells {
-    if cell.parent is none { founders.add_one(cell.strain.dye) }
+    if cell.parent is none { founders.counts[Int(cell.strain.dye)] += 1 }
   }
 
   founders
